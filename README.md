@@ -1,0 +1,3 @@
+# jumpahead
+
+A Stet package that moves simple random generators forward or backward by any number of steps, and measures how far apart two congruential states are.

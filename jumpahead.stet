@@ -1,0 +1,4 @@
+// Moves simple random generators forward or backward by any number of steps, and measures how far
+// apart two congruential states are.
+
+pub module
