@@ -3,8 +3,15 @@
 
 pub module
 
+import ./lcg
+import ./problems
 import ./u256
 import ./word
 
-pub type U256 = u256.U256
+// A multiply-and-add generator, whose state is a u64, a u128.U128 or a U256.
+pub type Lcg<W: Word> = lcg.Lcg<W>
 pub trait Word = word.Word
+pub type U256 = u256.U256
+
+pub type BadRecipe = problems.BadRecipe
+pub type Refusal = problems.Refusal

@@ -1,0 +1,118 @@
+// Linear congruential generators, whose step is state * multiplier + increment, modulo 2^bits.
+//
+// Doing one multiply-and-add after another is again a multiply-and-add, so the step is squared
+// once for each bit when the generator is made. A jump then applies one of those squares for each
+// bit that's set in its count. The arithmetic runs at the word's full width, and only the answer is
+// cut down to `bits`, since high bits never affect lower ones.
+
+import big { Integer }
+import masks
+import ./problems { BadRecipe, Refusal }
+import ./word { Word }
+
+// Some number of steps, taken as one.
+type Leap<W: Word> { multiplier: W, increment: W }
+
+inline fn Leap.apply(self, state: W) -> W { state.multiply_add(@multiplier, @increment) }
+
+inline fn Leap.then(self, next: Leap<W>) -> Leap<W> {
+  Leap {
+    multiplier: @multiplier.multiply_add(next.multiplier, W.from_u64(0)),
+    increment: next.apply(@increment),
+  }
+}
+
+pub type Lcg<W: Word> {
+  pub readonly multiplier: W,
+  pub readonly increment: W,
+  pub readonly bits: Int,
+  mask: W,
+  // Item i takes 2^i steps, for each i from 0 to `bits`. The last also stands for every larger
+  // power of two, because squaring no longer changes it. With an odd multiplier it leaves each
+  // state where it is, and with an even one it sends them all to the same state.
+  ahead: List<Leap<W>>,
+  // The same for steps back. It's empty if the step can't be inverted.
+  behind: List<Leap<W>>,
+}
+
+// Makes a generator whose states have `bits` bits, which may be fewer than W has.
+pub fn Lcg.new(multiplier: W, increment: W, bits: Int) -> Lcg<W> fails BadRecipe {
+  if not (1 <= bits <= W.width) { fail :bad_width(W.width) }
+  var mask = W.from_u64(0)
+  for _ in 0..bits { mask = mask.multiply_add(W.from_u64(2), W.from_u64(1)) }
+  if multiplier.masked(mask) != multiplier { fail :multiplier_too_wide }
+  if increment.masked(mask) != increment { fail :increment_too_wide }
+
+  ahead = squares(Leap { multiplier, increment }, bits)
+  behind = if is_odd(multiplier) { inverses(ahead) } else { [] }
+  Lcg { multiplier, increment, bits, mask, ahead, behind }
+}
+
+fn is_odd<W: Word>(number: W) -> Bool { number.first_difference(W.from_u64(0)) == 0 }
+
+fn squares<W: Word>(step: Leap<W>, bits: Size) -> List<Leap<W>> {
+  var leaps = List.filled(bits + 1, step), leap = step
+  for power in 1..=bits {
+    leap = leap.then(leap)
+    leaps[power] = leap
+  }
+
+  leaps
+}
+
+// Every state returns after 2^bits steps, so going back 2^i steps is going forward 2^bits - 2^i,
+// which is the sum of the powers of two from 2^i to 2^(bits - 1).
+fn inverses<W: Word>(ahead: [Leap<W>]) -> List<Leap<W>> {
+  var leap = Leap { multiplier: W.from_u64(1), increment: W.from_u64(0) }
+  var leaps = List.filled(ahead.size, leap)
+  for power in reverse 0..ahead.size - 1 {
+    leap = leap.then(ahead[power])
+    leaps[power] = leap
+  }
+
+  leaps
+}
+
+// Whether every state has exactly one before it, which is so when the multiplier is odd.
+pub fn Lcg.is_invertible(self) -> Bool { is_odd(@multiplier) }
+
+// Returns the state after a single step.
+pub fn Lcg.step(self, state: W) -> W fails Refusal {
+  @check(state)
+  @next(state)
+}
+
+// Returns the state that's `steps` steps after this one, or before it if `steps` is negative.
+pub fn Lcg.jump(self, state: W, steps: Int) -> W fails Refusal {
+  @travel(state, steps < 0, [u64(i128(steps).abs())])
+}
+
+// The same as `jump`, for a count of any size.
+pub fn Lcg.jump_far(self, state: W, steps: Integer) -> W fails Refusal {
+  @travel(state, steps.negative, steps.magnitude.limbs)
+}
+
+// The count is given by its digits in base 2^64, with the lowest first.
+inline fn Lcg.travel(self, state: W, is_backward: Bool, count: [u64]) -> W fails Refusal {
+  @check(state)
+  if is_backward and not @is_invertible() { fail :not_invertible }
+
+  leaps = if is_backward { @behind[..] } else { @ahead[..] }
+  var reached = state
+  for at, limb in count {
+    var left = limb
+    while left != 0 {
+      power = 64 * at + masks.first_set_bit(left)
+      reached = leaps[min(power, @bits)].apply(reached)
+      left = masks.clear_first_set_bit(left)
+    }
+  }
+
+  reached.masked(@mask)
+}
+
+fn Lcg.check(self, state: W) fails Refusal {
+  if state.masked(@mask) != state { fail :state_too_wide }
+}
+
+fn Lcg.next(self, state: W) -> W { state.multiply_add(@multiplier, @increment).masked(@mask) }
