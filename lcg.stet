@@ -5,7 +5,9 @@
 // bit that's set in its count. The arithmetic runs at the word's full width, and only the answer is
 // cut down to `bits`, since high bits never affect lower ones.
 
-import big { Integer }
+part distance
+
+import big { Integer, Nat }
 import masks
 import ./problems { BadRecipe, Refusal }
 import ./word { Word }

@@ -1,6 +1,7 @@
 import big { Nat }
+import random
 import u128 { U128 }
-import ./numbers { Convertible, nat, two_to_the }
+import ./numbers { Convertible, minus, nat, two_to_the }
 import ./plain_lcg { PlainLcg, TinyLcg, every_tiny_lcg }
 import ./u256 { U256 }
 
@@ -108,4 +109,97 @@ test "a long jump agrees with the closed formula" (sample: Sample, count: [u64; 
   expect_formula<u64>(sample, Nat.from_limbs(count))
   expect_formula<U128>(sample, Nat.from_limbs(count))
   expect_formula<U256>(sample, Nat.from_limbs(count))
+}
+
+test "every distance and period of every tiny generator is what a walk finds" {
+  for tiny in every_tiny_lcg(5) {
+    generator = tiny.fast()
+    states = tiny.states()
+    for start in states {
+      path = tiny.walk(start, 2 * states.size + 1)
+      for end in states {
+        expect generator.distance(start, end) == path.find(end).map(nat)
+      }
+
+      // Half way along, the walk is sure to be in its cycle.
+      before_repeat = path[states.size + 1..].find(path[states.size]) else panic("it didn't repeat")
+      expect generator.period(start) == nat(before_repeat + 1)
+    }
+  }
+}
+
+test "a trillion steps are measured, and so is the long way round" {
+  later = pcg32().jump(42, 1_000_000_000_000)
+  expect pcg32().distance(42, later) == nat(1_000_000_000_000)
+  expect pcg32().distance(later, 42) == minus(two_to_the(64), nat(1_000_000_000_000))
+  expect pcg32().period(42) == two_to_the(64)
+}
+
+test "RANDU reaches only a quarter of the odd states" {
+  randu = Lcg<u64>.new(65539, 0, bits: 31)
+  expect randu.period(1) == two_to_the(29)
+  expect randu.distance(1, 1769499) == nat(3)
+  expect randu.distance(1, each(0, 2, 5, 7)) is none
+}
+
+test "the longest period, distance and tail fit" {
+  (zero, one, two) = (U256.from_u64(0), U256.from_u64(1), U256.from_u64(2))
+  counter = Lcg.new(one, one, bits: 256)
+  expect counter.period(zero) == two_to_the(256)
+  expect counter.distance(one, zero) == minus(two_to_the(256), nat(1))
+  expect Lcg.new(two, zero, bits: 256).distance(one, zero) == nat(256)
+}
+
+test "a state that doesn't fit has no distance or period" {
+  generator = Lcg<u64>.new(each(4, 5), 1, bits: 8)
+  expect generator.distance(256, 0) fails :state_too_wide
+  expect generator.distance(0, 256) fails :state_too_wide
+  expect generator.period(256) fails :state_too_wide
+}
+
+fn expect_distance_undoes_jump<W: Word + Convertible>(sample: Sample, steps: Nat) {
+  (generator, plain, start) = sample.fitted<W>()
+  end = plain.by_formula(start.as_nat(), steps)
+  distance = generator.distance(start, W.low_bits_of(end)) else panic("no distance was found")
+  expect plain.by_formula(start.as_nat(), distance) == end
+
+  if plain.multiplier.is_odd() {
+    // A power of two that returns to the start, when half of it doesn't, is the true period. Only
+    // one distance is less than that.
+    period = generator.period(start)
+    expect period.count_ones() == 1 and plain.by_formula(start.as_nat(), period) == start.as_nat()
+    expect period == nat(1) or plain.by_formula(start.as_nat(), period.shr(1)) != start.as_nat()
+    expect distance.compare(period) < 0
+  } else {
+    expect distance.is_zero() or plain.by_formula(start.as_nat(), minus(distance, nat(1))) != end
+  }
+}
+
+test "a distance is the shortest jump that gets there" (sample: Sample, count: U256) {
+  expect_distance_undoes_jump<u64>(sample, count.to_nat())
+  expect_distance_undoes_jump<U128>(sample, count.to_nat())
+  expect_distance_undoes_jump<U256>(sample, count.to_nat())
+}
+
+fn dense_number(edit rng: random.Rng) -> U256 {
+  U256 { limbs: [rng.next(), rng.next(), rng.next(), rng.next()] }
+}
+
+// Generated numbers are mostly small, and real recipes aren't.
+test "jumps and distances are right at every width, for numbers that fill it" {
+  var rng = random.new(1)
+  for unused_bits in 0..256 {
+    multiplier = dense_number(edit rng)
+    increment = dense_number(edit rng)
+    state = dense_number(edit rng)
+    sample = Sample { multiplier, increment, state, unused_bits: u8(unused_bits) }
+    steps = dense_number(edit rng).to_nat()
+
+    expect_formula<u64>(sample, steps)
+    expect_formula<U128>(sample, steps)
+    expect_formula<U256>(sample, steps)
+    expect_distance_undoes_jump<u64>(sample, steps)
+    expect_distance_undoes_jump<U128>(sample, steps)
+    expect_distance_undoes_jump<U256>(sample, steps)
+  }
 }
