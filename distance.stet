@@ -61,3 +61,31 @@ fn Lcg.distance_on_tail(self, start: W, end: W) -> Nat? {
 
   none
 }
+
+// Says whether two streams of this generator share a state, and if so, where.
+pub fn Lcg.compare_streams(self, first: Stream<W>, second: Stream<W>) -> Verdict fails Refusal {
+  @check(first.start)
+  @check(second.start)
+  if not @is_invertible() { return @compare_tails(first, second) }
+
+  // Two different cycles have no state in common.
+  gap = @distance_on_cycle(first.start, second.start) else return :separate
+  streams.compare_on_cycle(@period(first.start), gap, first.length, second.length)
+}
+
+// Tails can merge without either passing through the other's start, so each of the first stream's
+// states has to be looked for. It has no new ones after `bits` steps.
+fn Lcg.compare_tails(self, first: Stream<W>, second: Stream<W>) -> Verdict {
+  var state = first.start
+  for count in 0..=@bits {
+    steps = Nat.from_u64(u64(count))
+    if steps == first.length { break }
+    if @distance_on_tail(second.start, state) is some(found) and found.compare(second.length) < 0 {
+      return :overlapping(Meeting { first: steps, second: found })
+    }
+
+    state = @next(state)
+  }
+
+  :separate
+}

@@ -5,6 +5,7 @@ pub module
 
 import ./lcg
 import ./problems
+import ./streams
 import ./u256
 import ./word
 
@@ -12,6 +13,10 @@ import ./word
 pub type Lcg<W: Word> = lcg.Lcg<W>
 pub trait Word = word.Word
 pub type U256 = u256.U256
+
+pub type Stream<W: Word> = streams.Stream<W>
+pub type Verdict = streams.Verdict
+pub type Meeting = streams.Meeting
 
 pub type BadRecipe = problems.BadRecipe
 pub type Refusal = problems.Refusal

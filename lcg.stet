@@ -10,6 +10,7 @@ part distance
 import big { Integer, Nat }
 import masks
 import ./problems { BadRecipe, Refusal }
+import ./streams { Meeting, Stream, Verdict }
 import ./word { Word }
 
 // Some number of steps, taken as one.
