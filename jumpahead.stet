@@ -5,9 +5,11 @@ pub module
 
 import ./lcg
 import ./problems
+import ./shifts
 import ./streams
 import ./u256
 import ./word
+import ./xorshift
 
 // A multiply-and-add generator, whose state is a u64, a u128.U128 or a U256.
 pub type Lcg<W: Word> = lcg.Lcg<W>
@@ -17,6 +19,11 @@ pub type U256 = u256.U256
 pub type Stream<W: Word> = streams.Stream<W>
 pub type Verdict = streams.Verdict
 pub type Meeting = streams.Meeting
+
+// A shift-and-xor generator, whose state is any number of words.
+pub type Xorshift = xorshift.Xorshift
+pub type Operation = shifts.Operation
+pub type Term = shifts.Term
 
 pub type BadRecipe = problems.BadRecipe
 pub type Refusal = problems.Refusal

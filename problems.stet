@@ -5,6 +5,11 @@ pub type BadRecipe =
   | bad_width(Int)  // This holds the most bits that are allowed.
   | multiplier_too_wide
   | increment_too_wide
+  | bad_word_count
+  // Each of these holds the index of the operation that's wrong.
+  | no_such_word(Int)
+  | bad_shift(Int)
+  | unset_scratch(Int)
 
 BadRecipe is Shown {
   fn text(self) -> Text {
@@ -12,17 +17,25 @@ BadRecipe is Shown {
       :bad_width(most) => "the number of bits has to be from 1 to {most}"
       :multiplier_too_wide => "the multiplier has more bits than the generator"
       :increment_too_wide => "the increment has more bits than the generator"
+      :bad_word_count => "the number of words, or of scratch words, is out of range"
+      :no_such_word(at) => "operation {at} names a word that the generator doesn't have"
+      :bad_shift(at) => "operation {at} shifts by a negative count, or by a whole word or more"
+      :unset_scratch(at) => "operation {at} reads a scratch word that hasn't been set"
     }
   }
 }
 
 // Why a generator won't answer.
-pub type Refusal = state_too_wide | not_invertible
+pub type Refusal =
+  | state_too_wide
+  | wrong_word_count(Int)  // This holds the number of words that the generator has.
+  | not_invertible
 
 Refusal is Shown {
   fn text(self) -> Text {
     match self {
       :state_too_wide => "the state has more bits than the generator"
+      :wrong_word_count(words) => "the state has to have {words.with_noun("word", "words")}"
       :not_invertible => "the step can't be inverted, so the generator can't jump backward"
     }
   }

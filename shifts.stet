@@ -1,0 +1,99 @@
+// The step of a shift-and-xor generator: how a caller writes it down, and how it's run.
+
+import ./problems { BadRecipe }
+
+// A value to assign. The first number is a word's index, and the second is a count of bits.
+pub type Term = word(Int) | left(Int, Int) | right(Int, Int) | rotated_left(Int, Int)
+
+// One line of a step. The number is the index of the word that changes, so `:set(2, :word(0))` is
+// C's `s[2] = s[0]`, and `:xor(0, :left(1, 13))` is `s[0] ^= s[1] << 13`.
+pub type Operation = set(Int, Term) | xor(Int, Term)
+
+type ShiftCount = Int where 0 <= it < 64
+
+// Every operation is put in this one form, so that running it takes no branch. A mask of 0 turns
+// its part off.
+type Instruction {
+  target: Size,
+  source: Size,
+  target_mask: u64,
+  left: ShiftCount,
+  left_mask: u64,
+  right: ShiftCount,
+  right_mask: u64,
+}
+
+// A step that has been checked. It works on *registers*, which are the state's words and then the
+// scratch words.
+internal type Step {
+  internal readonly word_bits: Int,
+  internal readonly words: Size,
+  register_count: Size,
+  instructions: List<Instruction>,
+} where 1 <= word_bits <= 64 and 1 <= words <= register_count
+
+internal fn Step.new(
+  word_bits: Int,
+  words: Int,
+  operations: [Operation],
+  scratch_words: Int,
+) -> Step fails BadRecipe {
+  if not (1 <= word_bits <= 64) { fail :bad_width(64) }
+  if words < 1 or scratch_words < 0 { fail :bad_word_count }
+  register_count = Size.of(i128(words) + scratch_words) else fail :bad_word_count
+
+  var instructions = List<Instruction>(), assigned = Set<Int>()
+  for at, operation in operations {
+    instruction = compile(operation, at, word_bits, register_count)
+
+    // A word that carries a value over from the step before is part of the state. If it were taken
+    // for scratch, jumps would leave it out.
+    is_unset_source = instruction.source >= words and not assigned.has(instruction.source)
+    is_unset_target = instruction.target >= words and not assigned.has(instruction.target)
+    if is_unset_source or (is_unset_target and operation is :xor(_, _)) { fail :unset_scratch(at) }
+
+    assigned.add(instruction.target)
+    instructions.push(instruction)
+  }
+
+  Step { word_bits, words, register_count, instructions }
+}
+
+fn compile(operation: Operation, at: Int, word_bits: Int, register_count: Size) -> Instruction
+    fails BadRecipe {
+  ones = u64.max_value() >> (64 - word_bits)
+  (target, target_mask, term) = match operation {
+    :set(index, value) => (index, u64(0), value)
+    :xor(index, value) => (index, ones, value)
+  }
+
+  (source, count) = match term {
+    :word(index) => (index, 0)
+    :left(index, bits) | :right(index, bits) | :rotated_left(index, bits) => (index, bits)
+  }
+
+  if not (0 <= target < register_count and 0 <= source < register_count) { fail :no_such_word(at) }
+  if not (0 <= count < word_bits) { fail :bad_shift(at) }
+
+  (left, left_mask, right, right_mask) = match term {
+    :word(_) | :left(_, _) => (count, ones, 0, u64(0))
+    :right(_, _) => (0, u64(0), count, ones)
+    :rotated_left(_, _) => (count, ones, (word_bits - count) % word_bits, ones)
+  }
+
+  Instruction { target, source, target_mask, left, left_mask, right, right_mask }
+}
+
+// Returns registers that are all 0.
+internal fn Step.registers(self) -> List<u64> { List.filled(@register_count, u64(0)) }
+
+// Takes one step, whatever the scratch words held.
+internal inline fn Step.run(self, edit registers: [u64]) {
+  for instruction in @instructions {
+    source = registers[instruction.source]
+    from_left = (source <<% instruction.left) & instruction.left_mask
+    from_right = (source >> instruction.right) & instruction.right_mask
+    kept = registers[instruction.target] & instruction.target_mask
+    registers[instruction.target] = kept ^ (from_left | from_right)
+  }
+}
