@@ -1,6 +1,7 @@
 // A slow and obvious shift-and-xor generator, which shares no code with the package, and some
 // recipes to try.
 
+import big { Nat }
 import random
 import ./shifts { Operation, Term }
 
@@ -41,11 +42,61 @@ fn Recipe.evaluate(self, term: Term, words: [u64]) -> u64 {
   value
 }
 
+// Column i is what a step makes of the state that has only bit i set.
+fn Recipe.matrix(self) -> List<List<u64>> {
+  List.filled_by(@words * @word_bits, bit => {
+    var state = List.filled(@words, u64(0))
+    state[bit / @word_bits] = u64(1) << (bit % @word_bits)
+    @step(state)
+  })
+}
+
+fn Recipe.has_bit(self, state: [u64], bit: Size) -> Bool {
+  (state[bit / @word_bits] >> (bit % @word_bits)) & 1 == 1
+}
+
+fn xor(edit state: [u64], other: [u64]) {
+  for at, word in other { state[at] ^= word }
+}
+
+fn Recipe.product(self, matrix: [List<u64>], state: [u64]) -> List<u64> {
+  var sum = List.filled(@words, u64(0))
+  for bit, column in matrix {
+    if @has_bit(state, bit) { xor(edit sum, column) }
+  }
+
+  sum
+}
+
+// Reaches distances that single steps can't, by squaring the whole matrix.
+pub fn Recipe.by_matrix(self, start: [u64], steps: Nat) -> List<u64> {
+  var matrix = @matrix(), state = copy start
+  for bit in 0..steps.bit_length() {
+    if steps.has_bit(bit) { state = @product(matrix, state) }
+    matrix = matrix.map(column => @product(matrix, column))
+  }
+
+  state
+}
+
+pub fn Recipe.has_full_rank(self) -> Bool {
+  var columns = @matrix()
+  for bit in 0..@words * @word_bits {
+    pivot =
+      columns.swap_remove(columns.find_where(column => @has_bit(column, bit)) else return false)
+    for edit column in columns {
+      if @has_bit(column, bit) { xor(edit column, pivot) }
+    }
+  }
+
+  true
+}
+
 pub fn Recipe.random_state(self, edit rng: random.Rng) -> List<u64> {
   List.filled_by(@words, _ => rng.next() >> (64 - @word_bits))
 }
 
-// About half of these can be inverted, and few have a full period. They have one scratch word.
+// Some of these can be inverted, and few have a full period. They have one scratch word.
 pub fn random_recipe(edit rng: random.Rng, word_bits: Size, words: Size) -> Recipe {
   var operations: List<Operation> = [:set(words, random_term(edit rng, word_bits, words))]
   count = rng.below(3 * words + 3)

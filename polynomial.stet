@@ -161,3 +161,10 @@ internal inline fn has_bit(limbs: [u64], bit: Size) -> Bool {
 internal inline fn flip_bit(edit limbs: [u64], bit: Size) {
   limbs[bit / 64] ^= u64(1) << (bit % 64)
 }
+
+// Adds one list of bits to another.
+internal inline fn xor_into(edit sum: [u64], other: [u64]) {
+  require sum.size == other.size
+
+  for at in 0..sum.size { sum[at] ^= other[at] }
+}

@@ -1,9 +1,17 @@
 // Generators whose step is a sequence of shifts and exclusive-ors.
+//
+// Such a step is a matrix of bits, T, and so it satisfies its own characteristic polynomial. Any
+// power of T therefore equals a polynomial in T with no more terms than a state has bits. A jump
+// finds that polynomial by repeated squaring, which is far cheaper than squaring the matrix, and
+// then takes one step for each term.
 
+import big { Integer }
+import ./characteristic
+import ./polynomial { Modulus, bit_length, has_bit, xor_into }
 import ./problems { BadRecipe, Refusal }
 import ./shifts { Operation, Step }
 
-pub type Xorshift { single_step: Step }
+pub type Xorshift { single_step: Step, modulus: Modulus }
 
 // Makes a generator whose state is `words` words of `word_bits` bits each, and whose step is the
 // operations in order. Scratch words are temporaries, numbered after the state's words. Each has to
@@ -15,8 +23,11 @@ pub fn Xorshift.new(
   scratch_words: Int = 0,
 ) -> Xorshift fails BadRecipe {
   single_step = Step.new(word_bits, words, operations, scratch_words)
-  Xorshift { single_step }
+  Xorshift { single_step, modulus: Modulus.new(characteristic.polynomial_of(single_step)) }
 }
+
+// Whether every state has exactly one before it. The polynomial's constant term is T's determinant.
+pub fn Xorshift.is_invertible(self) -> Bool { @modulus.can_divide_by_x() }
 
 // Returns the state after a single step.
 pub fn Xorshift.step(self, state: [u64]) -> List<u64> fails Refusal {
@@ -24,6 +35,33 @@ pub fn Xorshift.step(self, state: [u64]) -> List<u64> fails Refusal {
   var registers = @single_step.registers()
   registers[..state.size].copy_from(state)
   @single_step.run(edit registers)
+  registers.truncate(state.size)
+  registers
+}
+
+// Returns the state that's `steps` steps after this one, or before it if `steps` is negative.
+pub fn Xorshift.jump(self, state: [u64], steps: Int) -> List<u64> fails Refusal {
+  @travel(state, steps < 0, [u64(i128(steps).abs())])
+}
+
+// The same as `jump`, for a count of any size.
+pub fn Xorshift.jump_far(self, state: [u64], steps: Integer) -> List<u64> fails Refusal {
+  @travel(state, steps.negative, steps.magnitude.limbs)
+}
+
+// The count is given by its digits in base 2^64, with the lowest first.
+fn Xorshift.travel(self, state: [u64], is_backward: Bool, count: [u64]) -> List<u64> fails Refusal {
+  @check(state)
+  if is_backward and not @is_invertible() { fail :not_invertible }
+
+  // This is Horner's rule, with a step in place of each multiplication.
+  terms = @modulus.power_of_x(is_backward, count)
+  var registers = @single_step.registers()
+  for term in reverse 0..bit_length(terms) {
+    @single_step.run(edit registers)
+    if has_bit(terms, term) { xor_into(edit registers[..state.size], state) }
+  }
+
   registers.truncate(state.size)
   registers
 }

@@ -1,4 +1,6 @@
+import big { Nat }
 import random
+import ./numbers { minus, nat, two_to_the }
 import ./plain_xorshift { Recipe, random_recipe, xorshift128, xorshift32, xorshift64, xoshiro256 }
 
 fn Recipe.fast(self) -> Xorshift {
@@ -51,4 +53,102 @@ test "a state that doesn't fit is refused" {
   expect generator.step([0x1_0000_0000]) fails :state_too_wide
   expect generator.step([]) fails :wrong_word_count(1)
   expect generator.step([1, 2]) fails :wrong_word_count(1)
+  expect generator.jump([0x1_0000_0000], each(-1, 0, 1)) fails :state_too_wide
+  expect generator.jump_far([1, 2], Integer.from_int(0)) fails :wrong_word_count(1)
+}
+
+test "xoshiro256's jump polynomials are the ones that its authors publish" {
+  modulus = xoshiro256.fast().modulus
+  expect modulus.power_of_x(false, two_to_the(128).limbs)
+    == [0x180ec6d33cfd0aba, 0xd5a61266f0c9392c, 0xa9582618e03fc9aa, 0x39abdc4529b1661c]
+  expect modulus.power_of_x(false, two_to_the(192).limbs)
+    == [0x76e15d3efefdcbbf, 0xc5004e441c522fb3, 0x77710069854ee241, 0x39109bb02acbe635]
+}
+
+test "a full-period generator comes round after 2^bits - 1 steps, either way" {
+  recipe = each(xorshift32, xorshift64, xorshift128, xoshiro256)
+  generator = recipe.fast()
+  var rng = random.new(1)
+  state = recipe.random_state(edit rng)
+  period = minus(two_to_the(recipe.word_bits * recipe.words), nat(1)).to_integer()
+
+  expect generator.jump_far(state, period) == state
+  expect generator.jump_far(state, period.neg()) == state
+  expect generator.jump_far(state, period.mul(period).add_int(1)) == recipe.step(state)
+  expect recipe.step(generator.jump(generator.jump(state, Int.min_value()), Int.max_value()))
+    == state
+}
+
+test "a step that does nothing can be undone, and one that loses bits can't" {
+  expect Xorshift.new(64, 3, []).jump([1, 2, 3], each(-1000, 1000)) == [1, 2, 3]
+
+  shifter = Xorshift.new(64, 1, [:set(0, :left(0, 1))])
+  expect shifter.jump([1], 63) == [0x8000_0000_0000_0000]
+  expect shifter.jump([1], 64) == [0]
+  expect shifter.jump([2], 0) == [2]
+  expect shifter.jump([2], -1) fails :not_invertible
+}
+
+fn Recipe.every_state(self) -> List<List<u64>> {
+  List.filled_by(1 << (@words * @word_bits), number => {
+    List.filled_by(@words, word => u64((number >> (word * @word_bits)) % (1 << @word_bits)))
+  })
+}
+
+test "a tiny generator jumps to where it steps, and back only if it's one-to-one" {
+  (word_bits, words) = each((1, 1), (1, 6), (2, 3), (3, 2), (6, 1))
+  var rng = random.new(word_bits * 10 + words), seen = Set<Bool>()
+  for _ in 0..40 {
+    recipe = random_recipe(edit rng, word_bits, words)
+    generator = recipe.fast()
+    states = recipe.every_state()
+    is_one_to_one = Set.of(states.map(state => recipe.step(state))).size == states.size
+    expect generator.is_invertible() == is_one_to_one
+    seen.add(is_one_to_one)
+
+    for start in states {
+      var state = copy start
+      for steps in 1..=16 {
+        state = recipe.step(state)
+        expect generator.jump(start, steps) == state
+        if is_one_to_one {
+          expect generator.jump(state, -steps) == start
+        } else {
+          expect generator.jump(state, -steps) fails :not_invertible
+        }
+      }
+    }
+  }
+
+  expect seen.size == 2
+}
+
+test "a long jump agrees with squaring the step's matrix" (seed: Int) {
+  var rng = random.new(seed)
+  word_bits = rng.between(1, 64)
+  words = rng.between(1, 5)
+  recipe = random_recipe(edit rng, word_bits, words)
+  start = recipe.random_state(edit rng)
+  steps = Nat.from_bytes(rng.bytes(9))
+
+  generator = recipe.fast()
+  end = generator.jump_far(start, steps.to_integer())
+  expect end == recipe.by_matrix(start, steps)
+  expect generator.is_invertible() == recipe.has_full_rank()
+  if generator.is_invertible() {
+    expect generator.jump_far(end, steps.to_integer().neg()) == start
+  }
+}
+
+test "a state of many blocks jumps to where it steps" (seed: Int) {
+  var rng = random.new(seed)
+  words = rng.between(9, 17)
+  recipe = random_recipe(edit rng, 61, words)
+  start = recipe.random_state(edit rng)
+  steps = rng.between(2000, 4000)
+
+  generator = recipe.fast()
+  var state = copy start
+  for _ in 0..steps { state = generator.step(state) }
+  expect generator.jump(start, steps) == state
 }
