@@ -9,6 +9,8 @@ part of lcg
 
 // Returns the fewest steps that lead from `start` to `end`, or none if no number of steps does.
 pub fn Lcg.distance(self, start: W, end: W) -> Nat? fails Refusal {
+  claim succeeds == (@is_state(start) and @is_state(end))
+
   @check(start)
   @check(end)
   if @is_invertible() { @distance_on_cycle(start, end) } else { @distance_on_tail(start, end) }
@@ -64,12 +66,16 @@ fn Lcg.distance_on_tail(self, start: W, end: W) -> Nat? {
 
 // Says whether two streams of this generator share a state, and if so, where.
 pub fn Lcg.compare_streams(self, first: Stream<W>, second: Stream<W>) -> Verdict fails Refusal {
+  claim succeeds == (@is_state(first.start) and @is_state(second.start))
+
   @check(first.start)
   @check(second.start)
   if not @is_invertible() { return @compare_tails(first, second) }
 
   // Two different cycles have no state in common.
   gap = @distance_on_cycle(first.start, second.start) else return :separate
+
+  // allow(slow-guard): the loop compares at most five limbs.
   streams.compare_on_cycle(@period(first.start), gap, first.length, second.length)
 }
 

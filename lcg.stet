@@ -36,7 +36,7 @@ pub type Lcg<W: Word> {
   ahead: List<Leap<W>>,
   // The same for steps back. It's empty if the step can't be inverted.
   behind: List<Leap<W>>,
-}
+} where 1 <= bits <= W.width and ahead.size == bits + 1
 
 // Makes a generator whose states have `bits` bits, which may be fewer than W has.
 pub fn Lcg.new(multiplier: W, increment: W, bits: Int) -> Lcg<W> fails BadRecipe {
@@ -47,11 +47,9 @@ pub fn Lcg.new(multiplier: W, increment: W, bits: Int) -> Lcg<W> fails BadRecipe
   if increment.masked(mask) != increment { fail :increment_too_wide }
 
   ahead = squares(Leap { multiplier, increment }, bits)
-  behind = if is_odd(multiplier) { inverses(ahead) } else { [] }
+  behind = if multiplier.is_odd() { inverses(ahead) } else { [] }
   Lcg { multiplier, increment, bits, mask, ahead, behind }
 }
-
-fn is_odd<W: Word>(number: W) -> Bool { number.first_difference(W.from_u64(0)) == 0 }
 
 fn squares<W: Word>(step: Leap<W>, bits: Size) -> List<Leap<W>> {
   var leaps = List.filled(bits + 1, step), leap = step
@@ -77,7 +75,14 @@ fn inverses<W: Word>(ahead: [Leap<W>]) -> List<Leap<W>> {
 }
 
 // Whether every state has exactly one before it, which is so when the multiplier is odd.
-pub fn Lcg.is_invertible(self) -> Bool { is_odd(@multiplier) }
+pub fn Lcg.is_invertible(self) -> Bool {
+  claim result == (@multiplier.number() % 2 == 1)
+
+  @multiplier.is_odd()
+}
+
+// Whether this is one of the generator's states, for use in claims.
+pub spec fn Lcg.is_state(self, state: W) -> Bool { state.masked(@mask) == state }
 
 // Returns the state after a single step.
 pub fn Lcg.step(self, state: W) -> W fails Refusal {
@@ -87,12 +92,16 @@ pub fn Lcg.step(self, state: W) -> W fails Refusal {
 
 // Returns the state that's `steps` steps after this one, or before it if `steps` is negative.
 pub fn Lcg.jump(self, state: W, steps: Int) -> W fails Refusal {
+  claim succeeds == (@is_state(state) and (steps >= 0 or @is_invertible()))
+
   @travel(state, steps < 0, [u64(i128(steps).abs())])
 }
 
 // The same as `jump`, for a count of any size.
 pub fn Lcg.jump_far(self, state: W, steps: Integer) -> W fails Refusal {
-  @travel(state, steps.negative, steps.magnitude.limbs)
+  claim succeeds == (@is_state(state) and (steps.value() >= 0 or @is_invertible()))
+
+  @travel(state, steps.sign() < 0, steps.magnitude.limbs)
 }
 
 // The count is given by its digits in base 2^64, with the lowest first.

@@ -9,6 +9,7 @@ pub type Term = word(Int) | left(Int, Int) | right(Int, Int) | rotated_left(Int,
 // C's `s[2] = s[0]`, and `:xor(0, :left(1, 13))` is `s[0] ^= s[1] << 13`.
 pub type Operation = set(Int, Term) | xor(Int, Term)
 
+type WordBits = Int where 1 <= it <= 64
 type ShiftCount = Int where 0 <= it < 64
 
 // Every operation is put in this one form, so that running it takes no branch. A mask of 0 turns
@@ -26,11 +27,11 @@ type Instruction {
 // A step that has been checked. It works on *registers*, which are the state's words and then the
 // scratch words.
 internal type Step {
-  internal readonly word_bits: Int,
+  internal readonly word_bits: WordBits,
   internal readonly words: Size,
   register_count: Size,
   instructions: List<Instruction>,
-} where 1 <= word_bits <= 64 and 1 <= words <= register_count
+} where 1 <= words <= register_count
 
 internal fn Step.new(
   word_bits: Int,
@@ -59,7 +60,7 @@ internal fn Step.new(
   Step { word_bits, words, register_count, instructions }
 }
 
-fn compile(operation: Operation, at: Int, word_bits: Int, register_count: Size) -> Instruction
+fn compile(operation: Operation, at: Int, word_bits: WordBits, register_count: Size) -> Instruction
     fails BadRecipe {
   ones = u64.max_value() >> (64 - word_bits)
   (target, target_mask, term) = match operation {

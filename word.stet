@@ -5,25 +5,37 @@ import ./u256 { U256 }
 
 must not panic
 
-// An unsigned number of `width` bits: a u64, a U128 or a U256.
+// An unsigned number of `width` bits: a u64, a U128 or a U256. Its functions are internal so
+// that there are no others, since a distance has room for only 256 bits.
 pub trait Word: Plain + Equal {
   const width: Int
-  from_u64(number: u64) -> Self
+
+  // The number that this stands for, for use in claims.
+  spec number(self) -> Int
+
+  internal from_u64(number: u64) -> Self
+
+  internal is_odd(self) -> Bool
+    claim result == (@number() % 2 == 1)
 
   // Returns the low `width` bits of self * factor + addend.
-  multiply_add(self, factor: Self, addend: Self) -> Self
+  internal multiply_add(self, factor: Self, addend: Self) -> Self
 
   // Returns the bits that are set in both.
-  masked(self, mask: Self) -> Self
+  internal masked(self, mask: Self) -> Self
 
   // Returns the position of the lowest bit in which the two differ, or `width` if they're equal.
-  first_difference(self, other: Self) -> Int
+  internal first_difference(self, other: Self) -> Int
 }
 
 pub u64 is Word {
   width = 64
 
+  spec fn number(self) -> Int { self }
+
   inline fn from_u64(number: u64) -> u64 { number }
+
+  inline fn is_odd(self) -> Bool { self & 1 == 1 }
 
   inline fn multiply_add(self, factor: u64, addend: u64) -> u64 {
     claim result == (self * factor + addend) % (1 << 64)
@@ -39,7 +51,11 @@ pub u64 is Word {
 pub U128 is Word {
   width = 128
 
+  spec fn number(self) -> Int { @value() }
+
   inline fn from_u64(number: u64) -> U128 { U128 { low: number } }
+
+  inline fn is_odd(self) -> Bool { @low & 1 == 1 }
 
   inline fn multiply_add(self, factor: U128, addend: U128) -> U128 {
     claim result.value() == (@value() * factor.value() + addend.value()) % (1 << 128)
@@ -55,7 +71,11 @@ pub U128 is Word {
 pub U256 is Word {
   width = 256
 
+  spec fn number(self) -> Int { @value() }
+
   inline fn from_u64(number: u64) -> U256 { U256 { limbs: [number, 0, 0, 0] } }
+
+  inline fn is_odd(self) -> Bool { @limbs[0] & 1 == 1 }
 
   inline fn multiply_add(self, factor: U256, addend: U256) -> U256 {
     u256.multiply_add(self, factor, addend)

@@ -23,11 +23,18 @@ pub fn Xorshift.new(
   scratch_words: Int = 0,
 ) -> Xorshift fails BadRecipe {
   single_step = Step.new(word_bits, words, operations, scratch_words)
+
+  // allow(slow-guard): the loop only looks for the polynomial's highest limb.
   Xorshift { single_step, modulus: Modulus.new(characteristic.polynomial_of(single_step)) }
 }
 
 // Whether every state has exactly one before it. The polynomial's constant term is T's determinant.
 pub fn Xorshift.is_invertible(self) -> Bool { @modulus.can_divide_by_x() }
+
+// Whether this is one of the generator's states, for use in claims.
+pub spec fn Xorshift.is_state(self, state: [u64]) -> Bool {
+  state.size == @single_step.words and every word in state { word < 1 << @single_step.word_bits }
+}
 
 // Returns the state after a single step.
 pub fn Xorshift.step(self, state: [u64]) -> List<u64> fails Refusal {
@@ -41,12 +48,16 @@ pub fn Xorshift.step(self, state: [u64]) -> List<u64> fails Refusal {
 
 // Returns the state that's `steps` steps after this one, or before it if `steps` is negative.
 pub fn Xorshift.jump(self, state: [u64], steps: Int) -> List<u64> fails Refusal {
+  claim succeeds == (@is_state(state) and (steps >= 0 or @is_invertible()))
+
   @travel(state, steps < 0, [u64(i128(steps).abs())])
 }
 
 // The same as `jump`, for a count of any size.
 pub fn Xorshift.jump_far(self, state: [u64], steps: Integer) -> List<u64> fails Refusal {
-  @travel(state, steps.negative, steps.magnitude.limbs)
+  claim succeeds == (@is_state(state) and (steps.value() >= 0 or @is_invertible()))
+
+  @travel(state, steps.sign() < 0, steps.magnitude.limbs)
 }
 
 // The count is given by its digits in base 2^64, with the lowest first.
