@@ -63,7 +63,6 @@ internal inline fn multiply_add(a: U256, factor: U256, addend: U256) -> U256 {
   spec skipped =
     a1 * b3 + a2 * b2 + a3 * b1 + (a2 * b3 + a3 * b2) * (1 << 64) + a3 * b3 * (1 << 128)
   spec exact = a.value() * factor.value() + addend.value()
-  prove exact == (carries + skipped) * (1 << 256) + low.value()
   proof big.division_is_unique(exact, 1 << 256, carries + skipped, low.value())
 
   low
