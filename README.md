@@ -82,7 +82,7 @@ Making an Xorshift with n bits of state needs about n²/2 bytes, and time that c
 
 These hold for every call that returns.
 
-- Multiply-and-add is exact at 64, 128 and 256 bits, with no carry lost.
+- A multiply-and-add on a 64-, 128- or 256-bit word gives exactly the low bits of the true answer.
 - A congruential jump is refused exactly when the state doesn't fit, or the jump is backward and the multiplier is even. `distance` and `compare_streams` refuse only a state that doesn't fit. Telling which states fit is only tested.
 - A shift-and-xor jump is refused exactly when the state has the wrong number of words or too wide a word, or the jump is backward and `is_invertible` is false. That `is_invertible` is right is only tested.
 - Given the period of a cycle and the gap between two starts on it, streams are called separate only if they share no state, and a reported overlap is real and lies within both. Finding the period and the gap is only tested.

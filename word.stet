@@ -78,6 +78,8 @@ pub U256 is Word {
   inline fn is_odd(self) -> Bool { @limbs[0] & 1 == 1 }
 
   inline fn multiply_add(self, factor: U256, addend: U256) -> U256 {
+    claim result.value() == (@value() * factor.value() + addend.value()) % (1 << 256)
+
     u256.multiply_add(self, factor, addend)
   }
 
