@@ -203,3 +203,42 @@ test "jumps and distances are right at every width, for numbers that fill it" {
     expect_distance_undoes_jump<U256>(sample, steps)
   }
 }
+
+// A multiplier that's near 1 or -1 in its low bits, or a step that leaves some low bits alone,
+// splits the states into many cycles. One flipped bit then may or may not lead to another.
+fn expect_cycles_told_apart<W: Word + Convertible>(edit rng: random.Rng) -> Bool {
+  bits = W.width - rng.below(8)
+  near_one = dense_number(edit rng).to_nat().shl(rng.between(1, 12)).add(nat(1)).low_bits(bits)
+  multiplier = if rng.below(2) == 0 { near_one } else { minus(two_to_the(bits), near_one) }
+  increment = dense_number(edit rng).to_nat().shl(rng.below(12)).low_bits(bits)
+  start = dense_number(edit rng).to_nat().shl(rng.below(12)).low_bits(bits)
+  plain = PlainLcg { multiplier, increment, bits }
+
+  flipped = two_to_the(if rng.below(4) == 0 { rng.below(bits) } else { rng.below(12) })
+  later = plain.by_formula(start, dense_number(edit rng).to_nat())
+  end = later.to_integer().bit_xor(flipped.to_integer()).magnitude
+  expected = plain.search(start, end)
+
+  generator = Lcg.new(W.low_bits_of(multiplier), W.low_bits_of(increment), bits)
+  expect generator.distance(W.low_bits_of(start), W.low_bits_of(end)) == expected
+
+  // Each of these streams goes all the way round its cycle.
+  first = Stream { start: W.low_bits_of(start), length: two_to_the(bits) }
+  second = Stream { start: W.low_bits_of(end), length: two_to_the(bits) }
+  expect (generator.compare_streams(first, second) == :separate) == (expected is none)
+  expected is none
+}
+
+test "wide states on different cycles have no distance, and their streams are separate" {
+  width = each(64, 128, 256)
+  var rng = random.new(width), seen = Set<Bool>()
+  for _ in 0..24 {
+    seen.add(match width {
+      64 => expect_cycles_told_apart<u64>(edit rng)
+      128 => expect_cycles_told_apart<U128>(edit rng)
+      else => expect_cycles_told_apart<U256>(edit rng)
+    })
+  }
+
+  expect seen.size == 2
+}

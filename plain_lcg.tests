@@ -23,6 +23,22 @@ pub fn PlainLcg.by_formula(self, state: Nat, steps: Nat) -> Nat {
   power.mul(state).add(series.quotient.mul(@increment)).low_bits(@bits)
 }
 
+// The fewest steps between two states, for an odd multiplier. The low bits go round a cycle of
+// their own, and one more bit at most doubles it, so each bit leaves only two counts to try.
+pub fn PlainLcg.search(self, start: Nat, end: Nat) -> Nat? {
+  var steps = nat(0), period = nat(1)
+  for bits in 1..=@bits {
+    low = PlainLcg { ..self, bits }
+    steps = try [steps, steps.add(period)].first_where(count => {
+      low.by_formula(start, count).low_bits(bits) == end.low_bits(bits)
+    })
+
+    if low.by_formula(start, period) != start.low_bits(bits) { period = period.shl(1) }
+  }
+
+  steps
+}
+
 // A generator that's small enough to try every state of.
 pub data TinyLcg { multiplier: u64, increment: u64, bits: Size }
 
