@@ -5,7 +5,7 @@
 // bit that's set in its count. The arithmetic runs at the word's full width, and only the answer is
 // cut down to `bits`, since high bits never affect lower ones.
 
-part distance
+part distance, proofs/lcg
 
 import big { Integer, Nat }
 import masks
@@ -37,12 +37,32 @@ pub type Lcg<W: Word> {
   // The same for steps back. It's empty if the step can't be inverted.
   behind: List<Leap<W>>,
 } where 1 <= bits <= W.width and ahead.size == bits + 1
+  claim @mask.number() == pow2(@bits) - 1
 
 // Makes a generator whose states have `bits` bits, which may be fewer than W has.
 pub fn Lcg.new(multiplier: W, increment: W, bits: Int) -> Lcg<W> fails BadRecipe {
+  claim succeeds
+    == (1 <= bits <= W.width
+      and multiplier.number() < pow2(bits)
+      and increment.number() < pow2(bits))
+  claim if succeeds {
+    result.multiplier == multiplier and result.increment == increment and result.bits == bits
+  }
+
   if not (1 <= bits <= W.width) { fail :bad_width(W.width) }
   var mask = W.from_u64(0)
-  for _ in 0..bits { mask = mask.multiply_add(W.from_u64(2), W.from_u64(1)) }
+  for bit in 0..bits {
+    invariant mask.number() == pow2(bit) - 1
+
+    proof pow2_grows(bit + 1, W.width)
+    mask = mask.multiply_add(W.from_u64(2), W.from_u64(1))
+  }
+
+  proof {
+    fits_if_unmasked(multiplier, mask, bits)
+    fits_if_unmasked(increment, mask, bits)
+  }
+
   if multiplier.masked(mask) != multiplier { fail :multiplier_too_wide }
   if increment.masked(mask) != increment { fail :increment_too_wide }
 
@@ -82,10 +102,12 @@ pub fn Lcg.is_invertible(self) -> Bool {
 }
 
 // Whether this is one of the generator's states, for use in claims.
-pub spec fn Lcg.is_state(self, state: W) -> Bool { state.masked(@mask) == state }
+pub spec fn Lcg.is_state(self, state: W) -> Bool { state.number() < pow2(@bits) }
 
 // Returns the state after a single step.
 pub fn Lcg.step(self, state: W) -> W fails Refusal {
+  claim succeeds == @is_state(state)
+
   @check(state)
   @next(state)
 }
@@ -124,6 +146,9 @@ inline fn Lcg.travel(self, state: W, is_backward: Bool, count: [u64]) -> W fails
 }
 
 fn Lcg.check(self, state: W) fails Refusal {
+  claim succeeds == @is_state(state)
+
+  proof fits_if_unmasked(state, @mask, @bits)
   if state.masked(@mask) != state { fail :state_too_wide }
 }
 

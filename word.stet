@@ -1,5 +1,7 @@
 // The three sizes of number that a congruential generator can keep its state in.
 
+part proofs/word
+
 import u128 { U128 }
 import ./u256 { U256 }
 
@@ -12,17 +14,27 @@ pub trait Word: Plain + Equal {
 
   // The number that this stands for, for use in claims.
   spec number(self) -> Int
+    claim 0 <= result < pow2(Self.width)
+
+  // Naming this in a proof shows that `==` compares the numbers.
+  spec is_same(self, other: Self) -> Bool
+    claim result == (self == other), result == (@number() == other.number())
 
   internal from_u64(number: u64) -> Self
+    claim result.number() == number
 
   internal is_odd(self) -> Bool
     claim result == (@number() % 2 == 1)
 
   // Returns the low `width` bits of self * factor + addend.
   internal multiply_add(self, factor: Self, addend: Self) -> Self
+    claim result.number() == (@number() * factor.number() + addend.number()) % pow2(Self.width)
 
   // Returns the bits that are set in both.
   internal masked(self, mask: Self) -> Self
+    claim every bits in 0..=Self.width {
+      if mask.number() == pow2(bits) - 1 { result.number() == @number() % pow2(bits) }
+    }
 
   // Returns the position of the lowest bit in which the two differ, or `width` if they're equal.
   internal first_difference(self, other: Self) -> Int
@@ -32,6 +44,8 @@ pub u64 is Word {
   width = 64
 
   spec fn number(self) -> Int { self }
+
+  spec fn is_same(self, other: u64) -> Bool { self == other }
 
   inline fn from_u64(number: u64) -> u64 { number }
 
@@ -43,7 +57,15 @@ pub u64 is Word {
     self *% factor +% addend
   }
 
-  inline fn masked(self, mask: u64) -> u64 { self & mask }
+  inline fn masked(self, mask: u64) -> u64 {
+    claim every bits in 0..=64 {
+      if mask == pow2(bits) - 1 { result == self % pow2(bits) }
+    } by {
+      masks_one_limb(self, mask, bits)
+    }
+
+    self & mask
+  }
 
   inline fn first_difference(self, other: u64) -> Int { (self ^ other).trailing_zeros() }
 }
@@ -52,6 +74,8 @@ pub U128 is Word {
   width = 128
 
   spec fn number(self) -> Int { @value() }
+
+  spec fn is_same(self, other: U128) -> Bool { self == other }
 
   inline fn from_u64(number: u64) -> U128 { U128 { low: number } }
 
@@ -63,7 +87,16 @@ pub U128 is Word {
     @wrapping_mul(factor).wrapping_add(addend)
   }
 
-  inline fn masked(self, mask: U128) -> U128 { @bit_and(mask) }
+  inline fn masked(self, mask: U128) -> U128 {
+    claim every bits in 0..=128 {
+      if mask.value() == pow2(bits) - 1 { result.value() == @value() % pow2(bits) }
+    } by {
+      masks_limb(@high, mask.high, 0, 0, 0, bits - 64)
+      masks_limb(@low, mask.low, @high, mask.high, result.high, bits)
+    }
+
+    @bit_and(mask)
+  }
 
   inline fn first_difference(self, other: U128) -> Int { @bit_xor(other).trailing_zeros() }
 }
@@ -72,6 +105,8 @@ pub U256 is Word {
   width = 256
 
   spec fn number(self) -> Int { @value() }
+
+  spec fn is_same(self, other: U256) -> Bool { self == other }
 
   inline fn from_u64(number: u64) -> U256 { U256 { limbs: [number, 0, 0, 0] } }
 
@@ -84,9 +119,15 @@ pub U256 is Word {
   }
 
   inline fn masked(self, mask: U256) -> U256 {
-    var limbs = @limbs
-    for at in 0..4 { limbs[at] &= mask.limbs[at] }
-    U256 { limbs }
+    claim every bits in 0..=256 {
+      if mask.value() == pow2(bits) - 1 { result.value() == @value() % pow2(bits) }
+    } by {
+      masks_four_limbs(self, mask, result, bits)
+    }
+
+    [a0, a1, a2, a3] = @limbs
+    [b0, b1, b2, b3] = mask.limbs
+    U256 { limbs: [a0 & b0, a1 & b1, a2 & b2, a3 & b3] }
   }
 
   inline fn first_difference(self, other: U256) -> Int {

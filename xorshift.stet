@@ -33,7 +33,7 @@ pub fn Xorshift.is_invertible(self) -> Bool { @modulus.can_divide_by_x() }
 
 // Whether this is one of the generator's states, for use in claims.
 pub spec fn Xorshift.is_state(self, state: [u64]) -> Bool {
-  state.size == @single_step.words and every word in state { word < 1 << @single_step.word_bits }
+  state.size == @single_step.words and every word in state { word < pow2(@single_step.word_bits) }
 }
 
 // Returns the state after a single step.

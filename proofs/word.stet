@@ -1,0 +1,68 @@
+// Carries facts about one limb over to a word of several.
+
+part of word
+
+// Whether `kept` is what the mask leaves of the number, if that's a mask of the low `bits` bits.
+spec fn is_masked(number: Int, mask: Int, kept: Int, bits: Int) -> Bool {
+  opaque
+  if mask == pow2(bits) - 1 { kept == number % pow2(bits) } else { true }
+}
+
+proof fn masks_one_limb(limb: u64, mask: u64, bits: Int) {
+  require 0 <= bits <= 64, mask == pow2(bits) - 1
+  claim limb & mask == limb % pow2(bits)
+
+  pow2_is_shift(bits)
+}
+
+// Puts a limb below a number that's already masked.
+proof fn masks_limb(limb: u64, mask: u64, high: Int, high_mask: Int, high_kept: Int, bits: Int) {
+  require high >= 0, high_mask >= 0
+  require is_masked(high, high_mask, high_kept, bits - 64)
+  claim is_masked(
+    limb + high * (1 << 64),
+    mask + high_mask * (1 << 64),
+    (limb & mask) + high_kept * (1 << 64),
+    bits,
+  )
+
+  unfold is_masked(high, high_mask, high_kept, bits - 64)
+  pow2_is_shift(64)
+  number = limb + high * (1 << 64)
+  if mask + high_mask * (1 << 64) == pow2(bits) - 1 {
+    if bits >= 64 {
+      pow2_of_sum(64, bits - 64)
+      prove mask == (1 << 64) - 1 and high_mask == pow2(bits - 64) - 1
+      masks_one_limb(limb, mask, 64)
+      multiply_both_sides(pow2(bits), pow2(bits - 64) * (1 << 64), high / pow2(bits - 64))
+      division_is_unique(number, pow2(bits), high / pow2(bits - 64), limb + high_kept * (1 << 64))
+    } else if bits > 0 {
+      pow2_of_sum(bits, 64 - bits)
+      pow2_grows(bits, 64)
+      prove high_mask == 0 and high_kept == 0
+      masks_one_limb(limb, mask, bits)
+      multiply_both_sides(pow2(bits) * pow2(64 - bits), 1 << 64, high)
+      division_is_unique(
+        number,
+        pow2(bits),
+        limb / pow2(bits) + high * pow2(64 - bits),
+        limb & mask,
+      )
+    }
+  }
+}
+
+proof fn masks_four_limbs(number: U256, mask: U256, kept: U256, bits: Int) {
+  require every at in 0..4 { kept.limbs[at] == number.limbs[at] & mask.limbs[at] }
+  claim is_masked(number.value(), mask.value(), kept.value(), bits)
+
+  [a0, a1, a2, a3] = number.limbs
+  [b0, b1, b2, b3] = mask.limbs
+  [_, c1, c2, c3] = kept.limbs
+  radix = 1 << 64
+  masks_limb(a3, b3, 0, 0, 0, bits - 192)
+  masks_limb(a2, b2, a3, b3, c3, bits - 128)
+  (a, b, c) = (a2 + a3 * radix, b2 + b3 * radix, c2 + c3 * radix)
+  masks_limb(a1, b1, a, b, c, bits - 64)
+  masks_limb(a0, b0, a1 + a * radix, b1 + b * radix, c1 + c * radix, bits)
+}
