@@ -5,6 +5,7 @@ pub module
 
 import ./lcg
 import ./problems
+import ./recurrence
 import ./shifts
 import ./streams
 import ./u256
@@ -15,6 +16,10 @@ import ./xorshift
 pub type Lcg<W: Word> = lcg.Lcg<W>
 pub trait Word = word.Word
 pub type U256 = u256.U256
+
+// What the claims about an Lcg compare it with.
+pub type Recurrence = recurrence.Recurrence
+pub type Steps = recurrence.Steps
 
 pub type Stream<W: Word> = streams.Stream<W>
 pub type Verdict = streams.Verdict

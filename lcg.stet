@@ -10,6 +10,9 @@ part distance, proofs/lcg
 import big { Integer, Nat }
 import masks
 import ./problems { BadRecipe, Refusal }
+import ./proofs/cycles
+import ./proofs/twos { twos }
+import ./recurrence { Recurrence }
 import ./streams { Meeting, Stream, Verdict }
 import ./word { Word }
 
@@ -38,6 +41,13 @@ pub type Lcg<W: Word> {
   behind: List<Leap<W>>,
 } where 1 <= bits <= W.width and ahead.size == bits + 1
   claim @mask.number() == pow2(@bits) - 1
+  claim are_squares(@ahead, @recurrence())
+  claim @multiplier.number() % 2 == 0 or are_inverses(@behind, @recurrence())
+
+// The generator's recipe, for use in claims.
+pub spec fn Lcg.recurrence(self) -> Recurrence {
+  Recurrence { multiplier: @multiplier.number(), increment: @increment.number(), bits: @bits }
+}
 
 // Makes a generator whose states have `bits` bits, which may be fewer than W has.
 pub fn Lcg.new(multiplier: W, increment: W, bits: Int) -> Lcg<W> fails BadRecipe {
@@ -72,8 +82,17 @@ pub fn Lcg.new(multiplier: W, increment: W, bits: Int) -> Lcg<W> fails BadRecipe
 }
 
 fn squares<W: Word>(step: Leap<W>, bits: Size) -> List<Leap<W>> {
+  proved require 1 <= bits <= W.width
+  spec rule = step.recurrence(bits)
+  claim are_squares(result, rule), result[0].recurrence(bits) == rule
+
+  proof first_leaps(step, bits)
   var leaps = List.filled(bits + 1, step), leap = step
-  for power in 1..=bits {
+  for power in 1..bits + 1 {
+    invariant leaps[0].recurrence(bits) == rule and leap.takes(rule, pow2(power - 1))
+    invariant every done in 0..power { leaps[done].takes(rule, pow2(done)) }
+
+    proof leaps_add(rule, leap, pow2(power - 1), leap, pow2(power - 1))
     leap = leap.then(leap)
     leaps[power] = leap
   }
@@ -84,9 +103,23 @@ fn squares<W: Word>(step: Leap<W>, bits: Size) -> List<Leap<W>> {
 // Every state returns after 2^bits steps, so going back 2^i steps is going forward 2^bits - 2^i,
 // which is the sum of the powers of two from 2^i to 2^(bits - 1).
 fn inverses<W: Word>(ahead: [Leap<W>]) -> List<Leap<W>> {
+  spec bits = ahead.size - 1
+  spec rule = ahead[0].recurrence(bits)
+  proved require 1 <= bits <= W.width and are_squares(ahead, rule)
+  claim are_inverses(result, rule)
+
+  proof first_leaps(ahead[0], bits)
   var leap = Leap { multiplier: W.from_u64(1), increment: W.from_u64(0) }
   var leaps = List.filled(ahead.size, leap)
   for power in reverse 0..ahead.size - 1 {
+    invariant leap.takes(rule, pow2(bits) - pow2(power))
+    invariant every done in power..ahead.size { leaps[done].takes(rule, pow2(bits) - pow2(done)) }
+
+    proof {
+      pow2_grows(power + 1, bits)
+      leaps_add(rule, leap, pow2(bits) - pow2(power + 1), ahead[power], pow2(power))
+    }
+
     leap = leap.then(ahead[power])
     leaps[power] = leap
   }
@@ -97,6 +130,7 @@ fn inverses<W: Word>(ahead: [Leap<W>]) -> List<Leap<W>> {
 // Whether every state has exactly one before it, which is so when the multiplier is odd.
 pub fn Lcg.is_invertible(self) -> Bool {
   claim result == (@multiplier.number() % 2 == 1)
+  claim result == @recurrence().is_one_to_one() by { cycles.odd_is_one_to_one(@recurrence()) }
 
   @multiplier.is_odd()
 }
@@ -107,6 +141,9 @@ pub spec fn Lcg.is_state(self, state: W) -> Bool { state.number() < pow2(@bits) 
 // Returns the state after a single step.
 pub fn Lcg.step(self, state: W) -> W fails Refusal {
   claim succeeds == @is_state(state)
+  claim if succeeds {
+    result.number() == (state.number() * @multiplier.number() + @increment.number()) % pow2(@bits)
+  }
 
   @check(state)
   @next(state)
@@ -115,6 +152,9 @@ pub fn Lcg.step(self, state: W) -> W fails Refusal {
 // Returns the state that's `steps` steps after this one, or before it if `steps` is negative.
 pub fn Lcg.jump(self, state: W, steps: Int) -> W fails Refusal {
   claim succeeds == (@is_state(state) and (steps >= 0 or @is_invertible()))
+  claim if succeeds {
+    @is_state(result) and @recurrence().is_jump(state.number(), steps, result.number())
+  }
 
   @travel(state, steps < 0, [u64(i128(steps).abs())])
 }
@@ -122,26 +162,52 @@ pub fn Lcg.jump(self, state: W, steps: Int) -> W fails Refusal {
 // The same as `jump`, for a count of any size.
 pub fn Lcg.jump_far(self, state: W, steps: Integer) -> W fails Refusal {
   claim succeeds == (@is_state(state) and (steps.value() >= 0 or @is_invertible()))
+  claim if succeeds {
+    @is_state(result) and @recurrence().is_jump(state.number(), steps.value(), result.number())
+  }
 
   @travel(state, steps.sign() < 0, steps.magnitude.limbs)
 }
 
 // The count is given by its digits in base 2^64, with the lowest first.
 inline fn Lcg.travel(self, state: W, is_backward: Bool, count: [u64]) -> W fails Refusal {
+  spec rule = @recurrence()
+  claim succeeds == (@is_state(state) and (not is_backward or @is_invertible()))
+  claim if succeeds {
+    @is_state(result)
+      and has_traveled(rule, state.number(), is_backward, big.limbs_value(count), result.number())
+  }
+
   @check(state)
   if is_backward and not @is_invertible() { fail :not_invertible }
 
   leaps = if is_backward { @behind[..] } else { @ahead[..] }
   var reached = state
+  spec var taken = 0
   for at, limb in count {
+    invariant taken == big.limbs_value(count[..at])
+    invariant has_traveled(rule, state.number(), is_backward, taken, reached.number())
+
+    proof big.prefix_value_step(count, at)
     var left = limb
     while left != 0 {
+      invariant taken >= 0
+        and taken + big.place_value(2 * at) * left == big.limbs_value(count[..at + 1])
+      invariant has_traveled(rule, state.number(), is_backward, taken, reached.number())
+
       power = 64 * at + masks.first_set_bit(left)
+      proof {
+        lowest_bit_of_limb(left, at)
+        travels_on(rule, leaps, state.number(), is_backward, taken, reached, power)
+      }
+
       reached = leaps[min(power, @bits)].apply(reached)
       left = masks.clear_first_set_bit(left)
+      spec taken += pow2(power)
     }
   }
 
+  proof cycles.steps_add(rule, reached.number(), 0, taken)
   reached.masked(@mask)
 }
 
@@ -152,4 +218,20 @@ fn Lcg.check(self, state: W) fails Refusal {
   if state.masked(@mask) != state { fail :state_too_wide }
 }
 
-fn Lcg.next(self, state: W) -> W { state.multiply_add(@multiplier, @increment).masked(@mask) }
+fn Lcg.next(self, state: W) -> W {
+  spec exact = state.number() * @multiplier.number() + @increment.number()
+  claim result.number() == exact % pow2(@bits)
+  claim result.number() == @recurrence().after(state.number(), 1)
+
+  proof {
+    low_bits_survive(exact, @bits, W.width)
+    cycles.remainders_multiply_add(
+      state.number(),
+      @multiplier.number(),
+      @increment.number(),
+      pow2(@bits),
+    )
+  }
+
+  state.multiply_add(@multiplier, @increment).masked(@mask)
+}

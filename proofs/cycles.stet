@@ -1,0 +1,220 @@
+// The cycles of a congruential generator, worked out from how many low bits its states share.
+
+import ../recurrence { Recurrence }
+import ./twos {
+  twos, twos_of_fewer, twos_of_multiple, twos_of_power, twos_of_product, twos_of_remainders,
+  twos_of_small,
+}
+
+pub proof fn steps_add(rule: Recurrence, start: Int, first: Int, second: Int) {
+  require start >= 0, first >= 0, second >= 0
+  decreases second
+  claim rule.after(rule.after(start, first), second) == rule.after(start, first + second)
+
+  if second > 0 { steps_add(rule, start, first, second - 1) }
+}
+
+// High bits never affect lower ones.
+pub proof fn remainders_multiply_add(a: Int, b: Int, c: Int, modulus: Int) {
+  require a >= 0, b >= 0, c >= 0, modulus > 0
+  claim (a * b + c) % modulus == (a % modulus * b + c) % modulus
+  claim (a * b + c) % modulus == (a * (b % modulus) + c % modulus) % modulus
+}
+
+// An odd multiplier keeps the bits that two states share, and an even one adds to them.
+pub proof fn shared_bits_after(rule: Recurrence, a: Int, b: Int, steps: Int) {
+  require a >= 0, b >= 0, steps >= 0
+  decreases steps
+
+  spec shared_bits = twos(rule.after(a, steps) - rule.after(b, steps), rule.bits)
+  claim if rule.multiplier % 2 == 1 {
+    shared_bits == twos(a - b, rule.bits)
+  } else {
+    shared_bits >= min(steps, rule.bits)
+  }
+
+  if steps == 0 {
+    twos_of_remainders(a, b, rule.bits)
+  } else {
+    shared_bits_after(rule, a, b, steps - 1)
+    (x, y) = (rule.after(a, steps - 1), rule.after(b, steps - 1))
+    (next_x, next_y) = (x * rule.multiplier + rule.increment, y * rule.multiplier + rule.increment)
+    twos_of_remainders(next_x, next_y, rule.bits)
+    prove next_x - next_y == (x - y) * rule.multiplier
+    twos_of_product(x - y, rule.multiplier, rule.bits)
+  }
+}
+
+pub proof fn odd_is_one_to_one(rule: Recurrence) {
+  claim rule.is_one_to_one() == (rule.multiplier % 2 == 1)
+
+  unfold rule.is_one_to_one()
+  if rule.multiplier % 2 == 1 {
+    prove every a in 0..pow2(rule.bits) {
+      every b in 0..pow2(rule.bits) { a == b or rule.after(a, 1) != rule.after(b, 1) }
+    } by {
+      shared_bits_after(rule, a, b, 1)
+      twos_of_small(a - b, rule.bits)
+    }
+  } else {
+    // The top bit is lost.
+    top = pow2(rule.bits - 1)
+    multiply_both_sides(rule.multiplier, 2 * (rule.multiplier / 2), top)
+    multiply_both_sides(pow2(rule.bits), 2 * top, rule.multiplier / 2)
+    remainders_multiply_add(pow2(rule.bits), rule.multiplier / 2, rule.increment, pow2(rule.bits))
+    prove rule.after(top, 0) == top and rule.after(0, 0) == 0
+    prove rule.after(top, 1) == rule.after(0, 1)
+  }
+}
+
+// With an even multiplier, every start has reached the same state after `bits` steps, and stays.
+pub proof fn tail_ends(rule: Recurrence, start: Int, steps: Int) {
+  require rule.multiplier % 2 == 0, start >= 0, steps >= rule.bits
+  claim rule.after(start, steps) == rule.after(start, rule.bits)
+
+  steps_add(rule, start, steps - rule.bits, rule.bits)
+  shared_bits_after(rule, rule.after(start, steps - rule.bits), start, rule.bits)
+  twos_of_small(rule.after(start, steps) - rule.after(start, rule.bits), rule.bits)
+}
+
+// 1 + ratio + ratio^2 and so on, to this many terms.
+spec fn series(ratio: Int, terms: Int) -> Int {
+  require ratio >= 0
+  claim result >= 0
+
+  if terms <= 0 { 0 } else { 1 + ratio * series(ratio, terms - 1) }
+}
+
+proof fn series_in_pairs(ratio: Int, pairs: Int) {
+  require ratio >= 0, pairs >= 0
+  decreases pairs
+  claim series(ratio, 2 * pairs) == (1 + ratio) * series(ratio * ratio, pairs)
+
+  if pairs > 0 {
+    series_in_pairs(ratio, pairs - 1)
+    (before, halved) = (series(ratio, 2 * pairs - 2), series(ratio * ratio, pairs - 1))
+    multiply_both_sides(series(ratio, 2 * pairs - 1), 1 + ratio * before, ratio)
+    multiply_both_sides(before, (1 + ratio) * halved, ratio * ratio)
+    multiply_both_sides(series(ratio * ratio, pairs), 1 + ratio * ratio * halved, 1 + ratio)
+  }
+}
+
+proof fn twos_of_series(ratio: Int, terms: Int, most: Int) {
+  require ratio >= 0, ratio % 2 == 1, terms >= 0, most >= 1
+  decreases terms
+  claim twos(series(ratio, terms), most)
+    == if terms % 2 == 1 { 0 } else { min(twos(1 + ratio, most) + twos(terms, most) - 1, most) }
+
+  if terms == 0 { return }
+  half = ratio / 2
+  rest = series(ratio * ratio, terms / 2)
+  series_in_pairs(ratio, terms / 2)
+  if terms % 2 == 1 {
+    multiply_both_sides(1 + ratio, 2 * (half + 1), rest)
+    multiply_both_sides(series(ratio, terms - 1), 2 * ((half + 1) * rest), ratio)
+    prove series(ratio, terms) == 1 + 2 * ((half + 1) * rest * ratio)
+  } else {
+    // An odd square is 1 more than a multiple of 4.
+    multiply_both_sides(ratio, 2 * half + 1, ratio)
+    multiply_both_sides(ratio, 2 * half + 1, half)
+    prove ratio * ratio == 4 * (half * half + half) + 1
+    prove twos(1 + ratio * ratio, most) == 1
+    twos_of_series(ratio * ratio, terms / 2, most)
+    prove twos(rest, most) == twos(terms / 2, most)
+    twos_of_product(1 + ratio, rest, most)
+    twos_of_fewer(terms / 2, most - 1, most)
+  }
+}
+
+// What a single step adds to this state.
+spec fn stride(rule: Recurrence, start: Int) -> Int {
+  (rule.multiplier - 1) * start + rule.increment
+}
+
+proof fn closed_formula(rule: Recurrence, start: Int, steps: Int) {
+  require rule.multiplier >= 1, start >= 0, steps >= 0
+  decreases steps
+  claim stride(rule, start) >= 0
+  claim rule.after(start, steps)
+    == (start + series(rule.multiplier, steps) * stride(rule, start)) % pow2(rule.bits)
+
+  if steps > 0 {
+    closed_formula(rule, start, steps - 1)
+    (earlier, added) = (series(rule.multiplier, steps - 1), stride(rule, start))
+    remainders_multiply_add(
+      start + earlier * added,
+      rule.multiplier,
+      rule.increment,
+      pow2(rule.bits),
+    )
+    multiply_both_sides(series(rule.multiplier, steps), 1 + rule.multiplier * earlier, added)
+    prove (start + earlier * added) * rule.multiplier + rule.increment
+      == start + series(rule.multiplier, steps) * added
+  }
+}
+
+// The lowest bit that this many steps change, or `bits` if they lead back to the start.
+pub spec fn changed_bit(rule: Recurrence, start: Int, steps: Int) -> Int {
+  require start >= 0
+
+  twos(rule.after(start, steps) - rule.after(start, 0), rule.bits)
+}
+
+proof fn changed_bit_by_series(rule: Recurrence, start: Int, steps: Int) {
+  require rule.multiplier >= 1, start >= 0, steps >= 0
+  claim changed_bit(rule, start, steps) == min(
+    twos(series(rule.multiplier, steps), rule.bits) + twos(stride(rule, start), rule.bits),
+    rule.bits,
+  )
+
+  closed_formula(rule, start, steps)
+  twos_of_remainders(start + series(rule.multiplier, steps) * stride(rule, start), start, rule.bits)
+  twos_of_product(series(rule.multiplier, steps), stride(rule, start), rule.bits)
+}
+
+// With an odd multiplier, the lowest bit of a count settles which bit it changes first.
+pub proof fn changed_bit_by_count(rule: Recurrence, start: Int, steps: Int) {
+  require rule.multiplier % 2 == 1, start >= 0, steps >= 0
+
+  spec (by_one, by_two) = (changed_bit(rule, start, 1), changed_bit(rule, start, 2))
+  claim min(by_one + 1, rule.bits) <= by_two
+  claim changed_bit(rule, start, steps)
+    == if steps % 2 == 1 { by_one } else { min(by_two + twos(steps, rule.bits) - 1, rule.bits) }
+
+  changed_bit_by_series(rule, start, 1)
+  changed_bit_by_series(rule, start, 2)
+  changed_bit_by_series(rule, start, steps)
+  twos_of_series(rule.multiplier, 1, rule.bits)
+  twos_of_series(rule.multiplier, 2, rule.bits)
+  twos_of_series(rule.multiplier, steps, rule.bits)
+  twos_of_power(1, rule.bits)
+}
+
+// It's the same bit from anywhere on the cycle.
+pub proof fn changed_bit_later(rule: Recurrence, start: Int, first: Int, steps: Int) {
+  require rule.multiplier % 2 == 1, start >= 0, first >= 0, steps >= 0
+  claim twos(rule.after(start, first + steps) - rule.after(start, first), rule.bits)
+    == changed_bit(rule, start, steps)
+
+  steps_add(rule, start, steps, first)
+  steps_add(rule, start, 0, first)
+  shared_bits_after(rule, rule.after(start, steps), rule.after(start, 0), first)
+}
+
+// A leap of 2^bits steps can stand for any longer one whose count is a power of two.
+pub proof fn long_leaps_agree(rule: Recurrence, start: Int, power: Int) {
+  require start >= 0, power >= rule.bits
+  claim rule.after(start, pow2(power))
+    == rule.after(start, if rule.multiplier % 2 == 1 { 0 } else { rule.bits })
+
+  if rule.multiplier % 2 == 1 {
+    changed_bit_by_count(rule, start, pow2(power))
+    twos_of_power(power, rule.bits)
+    twos_of_small(rule.after(start, pow2(power)) - rule.after(start, 0), rule.bits)
+  } else {
+    power_is_larger(power)
+    tail_ends(rule, start, pow2(power))
+  }
+}
+
+proof fn power_is_larger(power: Int) { claim pow2(power) > power }
