@@ -5,13 +5,13 @@
 // bit that's set in its count. The arithmetic runs at the word's full width, and only the answer is
 // cut down to `bits`, since high bits never affect lower ones.
 
-part distance, proofs/lcg
+part distance, proofs/distance, proofs/lcg
 
 import big { Integer, Nat }
 import masks
 import ./problems { BadRecipe, Refusal }
 import ./proofs/cycles
-import ./proofs/twos { twos }
+import ./proofs/twos { twos, twos_of_fewer, twos_of_remainders, twos_of_small }
 import ./recurrence { Recurrence }
 import ./streams { Meeting, Stream, Verdict }
 import ./word { Word }

@@ -30,3 +30,25 @@ pub spec fn Recurrence.is_one_to_one(self) -> Bool {
     every b in 0..pow2(@bits) { a == b or @after(a, 1) != @after(b, 1) }
   }
 }
+
+// Whether this many steps lead from `start` to `end`, and no fewer do.
+pub spec fn Recurrence.is_distance(self, start: Int, end: Int, steps: Int) -> Bool {
+  require start >= 0
+
+  @after(start, steps) == end and every fewer in 0..steps { @after(start, fewer) != end }
+}
+
+pub spec fn Recurrence.never_reaches(self, start: Int, end: Int) -> Bool {
+  require start >= 0
+
+  every steps: Steps { @after(start, steps.count) != end }
+}
+
+// Whether the state that's `bits` steps on is on a cycle of exactly this length.
+pub spec fn Recurrence.is_period(self, start: Int, period: Int) -> Bool {
+  require start >= 0
+
+  period > 0
+    and @after(start, @bits + period) == @after(start, @bits)
+    and every fewer in 1..period { @after(start, @bits + fewer) != @after(start, @bits) }
+}

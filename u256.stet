@@ -14,6 +14,10 @@ U256 is Shown {
 
 // The number that this stands for, for use in claims.
 pub spec fn U256.value(self) -> Int {
+  opaque
+
+  claim 0 <= result < 1 << 256
+
   @limbs[0] + @limbs[1] * (1 << 64) + @limbs[2] * (1 << 128) + @limbs[3] * (1 << 192)
 }
 

@@ -3,6 +3,7 @@
 part proofs/word
 
 import u128 { U128 }
+import ./proofs/twos { twos, twos_of_fewer, twos_of_power, twos_of_product, twos_of_sum }
 import ./u256 { U256 }
 
 must not panic
@@ -14,7 +15,7 @@ pub trait Word: Plain + Equal {
 
   // The number that this stands for, for use in claims.
   spec number(self) -> Int
-    claim 0 <= result < pow2(Self.width)
+    claim 0 <= result < pow2(Self.width), Self.width <= 256
 
   // Naming this in a proof shows that `==` compares the numbers.
   spec is_same(self, other: Self) -> Bool
@@ -38,6 +39,7 @@ pub trait Word: Plain + Equal {
 
   // Returns the position of the lowest bit in which the two differ, or `width` if they're equal.
   internal first_difference(self, other: Self) -> Int
+    claim result == twos(@number() - other.number(), Self.width)
 }
 
 pub u64 is Word {
@@ -67,7 +69,12 @@ pub u64 is Word {
     self & mask
   }
 
-  inline fn first_difference(self, other: u64) -> Int { (self ^ other).trailing_zeros() }
+  inline fn first_difference(self, other: u64) -> Int {
+    claim result == twos(self - other, 64)
+
+    proof limbs_differ(self, other, 0, 64)
+    (self ^ other).trailing_zeros()
+  }
 }
 
 pub U128 is Word {
@@ -98,7 +105,16 @@ pub U128 is Word {
     @bit_and(mask)
   }
 
-  inline fn first_difference(self, other: U128) -> Int { @bit_xor(other).trailing_zeros() }
+  inline fn first_difference(self, other: U128) -> Int {
+    claim result == twos(@value() - other.value(), 128)
+
+    proof {
+      limbs_differ(@high, other.high, 0, 64)
+      limbs_differ(@low, other.low, @high - other.high, 128)
+    }
+
+    @bit_xor(other).trailing_zeros()
+  }
 }
 
 pub U256 is Word {
@@ -131,6 +147,9 @@ pub U256 is Word {
   }
 
   inline fn first_difference(self, other: U256) -> Int {
+    claim result == twos(@value() - other.value(), 256)
+
+    proof four_limbs_differ(self, other)
     for at in 0..4 {
       different = @limbs[at] ^ other.limbs[at]
       if different != 0 { return 64 * at + different.trailing_zeros() }

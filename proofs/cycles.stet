@@ -1,9 +1,9 @@
 // The cycles of a congruential generator, worked out from how many low bits its states share.
 
-import ../recurrence { Recurrence }
+import ../recurrence { Recurrence, Steps }
 import ./twos {
-  twos, twos_of_fewer, twos_of_multiple, twos_of_power, twos_of_product, twos_of_remainders,
-  twos_of_small,
+  twos, twos_of_fewer, twos_of_multiple, twos_of_negative, twos_of_power, twos_of_product,
+  twos_of_remainders, twos_of_small, twos_of_sum,
 }
 
 pub proof fn steps_add(rule: Recurrence, start: Int, first: Int, second: Int) {
@@ -218,3 +218,111 @@ pub proof fn long_leaps_agree(rule: Recurrence, start: Int, power: Int) {
 }
 
 proof fn power_is_larger(power: Int) { claim pow2(power) > power }
+
+// With an odd multiplier, a cycle has 2 to this power of states.
+pub spec fn period_bits(rule: Recurrence, start: Int) -> Int {
+  require start >= 0
+
+  if changed_bit(rule, start, 1) == rule.bits {
+    0
+  } else {
+    rule.bits - changed_bit(rule, start, 2) + 1
+  }
+}
+
+pub proof fn returns_at_period(rule: Recurrence, start: Int, first: Int, steps: Int) {
+  require rule.multiplier % 2 == 1, start >= 0, first >= 0, steps >= 0
+
+  spec period = pow2(period_bits(rule, start))
+  claim (rule.after(start, first + steps) == rule.after(start, first)) == (steps % period == 0)
+
+  changed_bit_later(rule, start, first, steps)
+  changed_bit_by_count(rule, start, steps)
+  twos_of_small(rule.after(start, first + steps) - rule.after(start, first), rule.bits)
+  twos_of_multiple(steps, period_bits(rule, start))
+  twos_of_fewer(steps, period_bits(rule, start), rule.bits)
+}
+
+// The state that's less than a period away is reached no sooner.
+pub proof fn is_nearest(rule: Recurrence, start: Int, steps: Int) {
+  require rule.multiplier % 2 == 1, start >= 0, 0 <= steps < pow2(period_bits(rule, start))
+  claim rule.is_distance(start, rule.after(start, steps), steps)
+
+  prove every fewer in 0..steps { rule.after(start, fewer) != rule.after(start, steps) } by {
+    returns_at_period(rule, start, fewer, steps - fewer)
+  }
+}
+
+pub proof fn period_is_right(rule: Recurrence, start: Int) {
+  require start >= 0
+  claim rule.is_period(
+    start,
+    if rule.multiplier % 2 == 1 { pow2(period_bits(rule, start)) } else { 1 },
+  )
+
+  if rule.multiplier % 2 == 1 {
+    period = pow2(period_bits(rule, start))
+    returns_at_period(rule, start, rule.bits, period)
+    prove every fewer in 1..period {
+      rule.after(start, rule.bits + fewer) != rule.after(start, rule.bits)
+    } by {
+      returns_at_period(rule, start, rule.bits, fewer)
+    }
+  } else {
+    tail_ends(rule, start, rule.bits + 1)
+  }
+}
+
+// No two states of a cycle first differ at a bit that no leap changes first.
+pub proof fn is_off_cycle(rule: Recurrence, start: Int, taken: Int, end: Int) {
+  require rule.multiplier % 2 == 1, start >= 0, taken >= 0
+
+  spec wrong_bit = twos(rule.after(start, taken) - end, rule.bits)
+
+  require wrong_bit != changed_bit(rule, start, 1), wrong_bit < changed_bit(rule, start, 2)
+
+  claim rule.never_reaches(start, end)
+
+  prove every steps: Steps { rule.after(start, steps.count) != end } by {
+    (near, far) = (min(taken, steps.count), max(taken, steps.count))
+    changed_bit_later(rule, start, near, far - near)
+    changed_bit_by_count(rule, start, far - near)
+    twos_of_negative(rule.after(start, taken) - end, rule.bits)
+  }
+}
+
+// The lowest bit that a leap of 2^power steps changes. It may be beyond the state's.
+pub spec fn leap_bit(rule: Recurrence, start: Int, power: Int) -> Int {
+  require start >= 0
+
+  if power == 0 { changed_bit(rule, start, 1) } else { changed_bit(rule, start, 2) + power - 1 }
+}
+
+// Such a leap mends that bit, and spoils none below it.
+pub proof fn leap_mends_bit(rule: Recurrence, start: Int, taken: Int, power: Int, end: Int) {
+  require rule.multiplier % 2 == 1, start >= 0, taken >= 0, power >= 0
+
+  spec wrong_bit = twos(rule.after(start, taken) - end, rule.bits)
+
+  require wrong_bit == leap_bit(rule, start, power), wrong_bit < rule.bits
+
+  claim twos(rule.after(start, taken + pow2(power)) - end, rule.bits) > wrong_bit
+  claim power < period_bits(rule, start) <= rule.bits
+
+  (here, there) = (rule.after(start, taken), rule.after(start, taken + pow2(power)))
+  changed_bit_later(rule, start, taken, pow2(power))
+  changed_bit_by_count(rule, start, pow2(power))
+  twos_of_power(power, rule.bits)
+  twos_of_sum(there - here, here - end, rule.bits)
+}
+
+// With an even multiplier, a state that isn't reached within `bits` steps never is.
+pub proof fn is_off_tail(rule: Recurrence, start: Int, end: Int) {
+  require rule.multiplier % 2 == 0, start >= 0
+  require every steps in 0..rule.bits + 1 { rule.after(start, steps) != end }
+  claim rule.never_reaches(start, end)
+
+  prove every steps: Steps { rule.after(start, steps.count) != end } by {
+    tail_ends(rule, start, max(steps.count, rule.bits))
+  }
+}

@@ -66,3 +66,51 @@ proof fn masks_four_limbs(number: U256, mask: U256, kept: U256, bits: Int) {
   masks_limb(a1, b1, a, b, c, bits - 64)
   masks_limb(a0, b0, a1 + a * radix, b1 + b * radix, c1 + c * radix, bits)
 }
+
+proof fn trailing_zeros_are_twos(a: u64, b: u64, most: Int) {
+  require a != b, most >= 0
+  decreases most
+  claim twos(a - b, most) == min((a ^ b).trailing_zeros(), most)
+
+  if a % 2 != b % 2 {
+    prove (a ^ b).trailing_zeros() == 0
+  } else if most > 0 {
+    prove (a ^ b).trailing_zeros() == 1 + ((a / 2) ^ (b / 2)).trailing_zeros() by bits
+    trailing_zeros_are_twos(a / 2, b / 2, most - 1)
+    prove (a - b) % 2 == 0 and (a - b) / 2 == a / 2 - b / 2
+  }
+}
+
+// Puts a pair of limbs below two numbers that differ by `high`.
+proof fn limbs_differ(a: u64, b: u64, high: Int, width: Int) {
+  require width >= 64
+  claim twos(a - b + high * (1 << 64), width)
+    == if a != b { (a ^ b).trailing_zeros() } else { 64 + twos(high, width - 64) }
+
+  pow2_is_shift(64)
+  twos_of_power(64, width)
+  twos_of_product(high, 1 << 64, width)
+  twos_of_fewer(high, width - 64, width)
+  twos_of_sum(a - b, high * (1 << 64), width)
+  if a != b {
+    trailing_zeros_are_twos(a, b, width)
+    prove (a ^ b).trailing_zeros() < 64
+  }
+}
+
+proof fn four_limbs_differ(a: U256, b: U256) {
+  spec shared_bits = twos(a.value() - b.value(), 256)
+  claim every at in 0..4 {
+    if a.limbs[at] != b.limbs[at] and every lower in 0..at { a.limbs[lower] == b.limbs[lower] } {
+      shared_bits == 64 * at + (a.limbs[at] ^ b.limbs[at]).trailing_zeros()
+    }
+  }
+
+  [a0, a1, a2, a3] = a.limbs
+  [b0, b1, b2, b3] = b.limbs
+  top_two = a2 - b2 + (a3 - b3) * (1 << 64)
+  limbs_differ(a3, b3, 0, 64)
+  limbs_differ(a2, b2, a3 - b3, 128)
+  limbs_differ(a1, b1, top_two, 192)
+  limbs_differ(a0, b0, a1 - b1 + top_two * (1 << 64), 256)
+}
