@@ -12,8 +12,8 @@ import masks
 import ./problems { BadRecipe, Refusal }
 import ./proofs/cycles
 import ./proofs/twos { twos, twos_of_fewer, twos_of_remainders, twos_of_small }
-import ./recurrence { Recurrence }
-import ./streams { Meeting, Stream, Verdict }
+import ./recurrence { Recurrence, Steps }
+import ./streams { Meeting, Stream, Verdict, are_apart, is_same_state }
 import ./word { Word }
 
 // Some number of steps, taken as one.

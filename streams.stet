@@ -1,6 +1,7 @@
 // Whether two runs of one congruential generator share a state.
 
 import big { Nat }
+import ./recurrence { Recurrence }
 import ./word { Word }
 
 // A run of `length` states: `start`, and those that follow it.
@@ -16,6 +17,35 @@ pub type Verdict = separate | overlapping(Meeting)
 // The earliest state of the first stream that's also in the second, as the fewest steps that it
 // takes each of them to get there.
 pub data Meeting { first: Nat, second: Nat }
+
+// Whether none of the first stream's first `count` states is in the second, for use in claims.
+pub spec fn are_apart<W: Word>(
+  rule: Recurrence,
+  first: Stream<W>,
+  count: Int,
+  second: Stream<W>,
+) -> Bool {
+  every i in 0..count {
+    every j in 0..second.length.value() {
+      rule.after(first.start.number(), i) != rule.after(second.start.number(), j)
+    }
+  }
+}
+
+// Whether this is the right verdict on two streams, for use in claims.
+pub spec fn Verdict.is_right<W: Word>(
+  self,
+  rule: Recurrence,
+  first: Stream<W>,
+  second: Stream<W>,
+) -> Bool {
+  :overlapping(meeting) = self else return are_apart(rule, first, first.length.value(), second)
+  (i, j) = (meeting.first.value(), meeting.second.value())
+  i < first.length.value()
+    and j < second.length.value()
+    and rule.is_distance(second.start.number(), rule.after(first.start.number(), i), j)
+    and are_apart(rule, first, i, second)
+}
 
 // Compares two streams on a cycle of `period` states, where the second starts `gap` steps after the
 // first.
@@ -41,6 +71,16 @@ internal fn compare_on_cycle(
       and is_same_state(period, gap, meeting.first.value(), meeting.second.value())
   }
 
+  // Neither stream gets there any sooner, and the first has no earlier state that's in the second.
+  claim if result is :overlapping(meeting) {
+    (every j in 0..meeting.second.value() {
+      not is_same_state(period, gap, meeting.first.value(), j)
+    })
+      and every i in 0..meeting.first.value() {
+        every j in 0..second_length.value() { not is_same_state(period, gap, i, j) }
+      }
+  }
+
   if first_length.is_zero() or second_length.is_zero() { return :separate }
   if gap.is_zero() {
     return :overlapping(Meeting { first: Nat.zero(), second: Nat.zero() })
@@ -58,6 +98,6 @@ internal fn compare_on_cycle(
 }
 
 // Whether i steps of the first stream end at the same place on the cycle as j steps of the second.
-spec fn is_same_state(period: Nat, gap: Nat, i: Int, j: Int) -> Bool {
+internal spec fn is_same_state(period: Nat, gap: Nat, i: Int, j: Int) -> Bool {
   period.value() > 0 and i % period.value() == (gap.value() + j) % period.value()
 }

@@ -326,3 +326,36 @@ pub proof fn is_off_tail(rule: Recurrence, start: Int, end: Int) {
     tail_ends(rule, start, max(steps.count, rule.bits))
   }
 }
+
+// With an odd multiplier, two counts reach the same state exactly if they differ by whole periods.
+pub proof fn same_place(rule: Recurrence, start: Int, i: Int, j: Int) {
+  require rule.multiplier % 2 == 1, start >= 0, i >= 0, j >= 0
+
+  spec period = pow2(period_bits(rule, start))
+  claim (rule.after(start, i) == rule.after(start, j)) == (i % period == j % period)
+
+  (near, far) = (min(i, j), max(i, j))
+  returns_at_period(rule, start, near, far - near)
+  twos_of_multiple(far - near, period_bits(rule, start))
+  twos_of_remainders(far, near, period_bits(rule, start))
+  twos_of_small(far % period - near % period, period_bits(rule, start))
+}
+
+// If two walks meet, the first goes on to the second's start.
+pub proof fn never_meet(rule: Recurrence, a: Int, i: Int, b: Int, j: Int) {
+  require rule.multiplier % 2 == 1, a >= 0, i >= 0, 0 <= b < pow2(rule.bits), j >= 0
+  require rule.never_reaches(a, b)
+  claim rule.after(a, i) != rule.after(b, j)
+
+  power_is_larger(j + rule.bits)
+  rest = pow2(j + rule.bits) - j
+  long_leaps_agree(rule, b, j + rule.bits)
+  steps_add(rule, b, j, rest)
+  steps_add(rule, a, i, rest)
+  misses(rule, a, b, Steps { count: i + rest })
+}
+
+pub proof fn misses(rule: Recurrence, start: Int, end: Int, steps: Steps) {
+  require start >= 0, rule.never_reaches(start, end)
+  claim rule.after(start, steps.count) != end
+}
