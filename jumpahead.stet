@@ -6,6 +6,7 @@ pub module
 import ./lcg
 import ./problems
 import ./recurrence
+import ./shift_recipe
 import ./shifts
 import ./streams
 import ./u256
@@ -29,6 +30,9 @@ pub type Meeting = streams.Meeting
 pub type Xorshift = xorshift.Xorshift
 pub type Operation = shifts.Operation
 pub type Term = shifts.Term
+
+// What the claims about an Xorshift compare it with.
+pub type ShiftRecipe = shift_recipe.ShiftRecipe
 
 pub type BadRecipe = problems.BadRecipe
 pub type Refusal = problems.Refusal

@@ -165,6 +165,7 @@ internal inline fn flip_bit(edit limbs: [u64], bit: Size) {
 // Adds one list of bits to another.
 internal inline fn xor_into(edit sum: [u64], other: [u64]) {
   require sum.size == other.size
+  claim every at in 0..sum.size { sum[at] == (old sum)[at] ^ other[at] }
 
   for at in 0..sum.size { sum[at] ^= other[at] }
 }

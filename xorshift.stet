@@ -9,6 +9,8 @@ import big { Integer }
 import ./characteristic
 import ./polynomial { Modulus, bit_length, has_bit, xor_into }
 import ./problems { BadRecipe, Refusal }
+import ./proofs/steps as step_laws
+import ./shift_recipe { ShiftRecipe, are_narrow, is_recipe }
 import ./shifts { Operation, Step }
 
 pub type Xorshift { single_step: Step, modulus: Modulus }
@@ -22,6 +24,11 @@ pub fn Xorshift.new(
   operations: [Operation],
   scratch_words: Int = 0,
 ) -> Xorshift fails BadRecipe {
+  claim succeeds == is_recipe(word_bits, words, operations, scratch_words)
+  claim if succeeds {
+    result.recipe() == ShiftRecipe { word_bits, words, operations, scratch_words }
+  }
+
   single_step = Step.new(word_bits, words, operations, scratch_words)
 
   // allow(slow-guard): the loop only looks for the polynomial's highest limb.
@@ -31,13 +38,17 @@ pub fn Xorshift.new(
 // Whether every state has exactly one before it. The polynomial's constant term is T's determinant.
 pub fn Xorshift.is_invertible(self) -> Bool { @modulus.can_divide_by_x() }
 
+// The generator's recipe, for use in claims.
+pub spec fn Xorshift.recipe(self) -> ShiftRecipe { @single_step.recipe }
+
 // Whether this is one of the generator's states, for use in claims.
-pub spec fn Xorshift.is_state(self, state: [u64]) -> Bool {
-  state.size == @single_step.words and every word in state { word < pow2(@single_step.word_bits) }
-}
+pub spec fn Xorshift.is_state(self, state: [u64]) -> Bool { @recipe().is_state(state) }
 
 // Returns the state after a single step.
 pub fn Xorshift.step(self, state: [u64]) -> List<u64> fails Refusal {
+  claim succeeds == @is_state(state)
+  claim if succeeds { result == @recipe().after(state, 1) }
+
   @check(state)
   var registers = @single_step.registers()
   registers[..state.size].copy_from(state)
@@ -69,7 +80,10 @@ fn Xorshift.travel(self, state: [u64], is_backward: Bool, count: [u64]) -> List<
   terms = @modulus.power_of_x(is_backward, count)
   var registers = @single_step.registers()
   for term in reverse 0..bit_length(terms) {
+    invariant are_narrow(registers, @single_step.word_bits)
+
     @single_step.run(edit registers)
+    proof step_laws.sum_is_narrow(registers[..state.size], state, @single_step.word_bits)
     if has_bit(terms, term) { xor_into(edit registers[..state.size], state) }
   }
 
@@ -78,6 +92,14 @@ fn Xorshift.travel(self, state: [u64], is_backward: Bool, count: [u64]) -> List<
 }
 
 fn Xorshift.check(self, state: [u64]) fails Refusal {
+  claim succeeds == @is_state(state)
+
+  prove every word in state {
+    (word.bit_width() <= @single_step.word_bits) == (word < pow2(@single_step.word_bits))
+  } by {
+    step_laws.narrow_means_no_high_bits(word, @single_step.word_bits)
+  }
+
   if state.size != @single_step.words { fail :wrong_word_count(@single_step.words) }
   if state.any(word => word.bit_width() > @single_step.word_bits) { fail :state_too_wide }
 }
