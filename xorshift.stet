@@ -14,6 +14,7 @@ import ./shift_recipe { ShiftRecipe, are_narrow, is_recipe }
 import ./shifts { Operation, Step }
 
 pub type Xorshift { single_step: Step, modulus: Modulus }
+  claim @modulus.has_tables()
 
 // Makes a generator whose state is `words` words of `word_bits` bits each, and whose step is the
 // operations in order. Scratch words are temporaries, numbered after the state's words. Each has to
