@@ -4,53 +4,170 @@
 // that relation is a factor of the polynomial. A full-period generator needs only one such chain.
 // For any other, it starts more chains until the states that it has seen span them all.
 
-import big { Nat }
+part proofs/characteristic
+
+import big { Nat, limbs_value }
 import ./polynomial { xor_into }
+import ./proofs/bits { packed }
+import ./proofs/chains { Row, is_chain, is_settled, is_triangular, sweep }
+import ./proofs/limbwise
+import ./proofs/linear { annihilates, state_bits }
+import ./proofs/twos as factors { twos }
+import ./shift_recipe { ShiftRecipe, are_narrow }
 import ./shifts { Step }
 
 // Returns the polynomial's limbs. Its degree is the number of bits in a state.
 internal fn polynomial_of(step: Step) -> List<u64> {
+  spec recipe = step.recipe
+  claim annihilates(recipe, limbs_value(result))
+  claim terminates
+
   // A row is a state, and then a polynomial that records which of the chain's states it's the sum
   // of. Row i's lowest bit is i, and it's empty until such a state turns up.
   var rows = List.filled(step.words * step.word_bits, List<u64>())
+  proof chains.starts_settled(recipe, table_of(recipe, rows))
 
   // Each chain's record starts from the product of the factors so far, and so multiplies it.
   var product = Nat.from_u64(1)
   for start in 0..rows.size {
-    if not rows[start].is_empty() { continue }
-    var registers = step.registers()
-    registers[start / step.word_bits] = u64(1) << (start % step.word_bits)
+    invariant are_rows(recipe, rows) and is_settled(recipe, table_of(recipe, rows), product.value())
+    invariant every done in 0..start { rows[done].size > 0 }
 
-    loop {
-      var row = copy registers[..step.words]
-      row.extend(product.limbs)
-      lowest_bit = eliminate(edit row, rows, step) else {
-        product = Nat.from_limbs(row[step.words..])
-        break
-      }
-
-      rows[lowest_bit] = row
-      step.run(edit registers)
-      product = product.shl(1)
-    }
-
-    // Later chains treat this one's states as zero.
-    for edit row in rows { row.truncate(step.words) }
+    if rows[start].is_empty() { product = follow_chain(edit rows, start, product, step) }
   }
 
+  proof chains.full_table_annihilates(recipe, table_of(recipe, rows), product.value())
   product.limbs
+}
+
+// Adds a row for each new state in the chain that begins with this bit, and returns the next
+// product.
+fn follow_chain(edit rows: [List<u64>], start: Size, take earlier_product: Nat, step: Step) -> Nat {
+  spec recipe = step.recipe
+  proved require are_rows(recipe, rows) and start < rows.size and rows[start].size == 0
+  proved require is_settled(recipe, table_of(recipe, rows), earlier_product.value())
+  claim are_rows(recipe, rows) and is_settled(recipe, table_of(recipe, rows), result.value())
+  claim every at in 0..rows.size {
+    if at == start or (old rows)[at].size > 0 { rows[at].size > 0 }
+  }
+
+  claim terminates
+
+  var registers = step.registers(), product = earlier_product
+  registers[start / step.word_bits] = u64(1) << (start % step.word_bits)
+  spec var head = Row { state: pow2(start), record: product.value() }
+  proof {
+    one_bit_state(recipe, registers, start)
+    factors.twos_of_power(start, rows.size)
+    chains.chain_starts(recipe, table_of(recipe, rows), head)
+  }
+
+  loop {
+    spec table = table_of(recipe, rows)
+
+    invariant registers.size == recipe.words + recipe.scratch_words
+      and are_narrow(registers, recipe.word_bits)
+    invariant head
+      == Row { state: packed(registers[..recipe.words], recipe.word_bits), record: product.value() }
+    invariant are_rows(recipe, rows) and is_chain(recipe, table, head)
+    invariant every at in 0..rows.size {
+      if (old rows)[at].size > 0 { rows[at].size > 0 }
+    }
+
+    invariant rows[start].size > 0 or twos(head.state, rows.size) == start
+    decreases rows.count(row => row.size == 0)
+
+    spec before = rows
+    var row = copy registers[..step.words]
+    row.extend(product.limbs)
+    proof joins_row(recipe, row, registers[..recipe.words], product.limbs)
+
+    found = eliminate(edit row, rows, step)
+    proof if rows[start].size == 0 { chains.sweep_keeps(table, head, 0, found else rows.size) }
+    lowest_bit = found else {
+      // Later chains treat this one's states as zero.
+      for at, edit stored in rows {
+        invariant every done in 0..at {
+          rows[done] == before[done][..min(before[done].size, recipe.words)]
+        }
+
+        invariant every left in at..rows.size { rows[left] == before[left] }
+
+        stored.truncate(step.words)
+      }
+
+      proof {
+        chains.chain_ends(recipe, table, head)
+        records_are_dropped(recipe, before, rows)
+        unfold row_of(recipe, row)
+      }
+
+      return Nat.from_limbs(row[step.words..])
+    }
+
+    rows[lowest_bit] = row
+    proof {
+      row_is_stored(recipe, before, rows[lowest_bit], lowest_bit, rows)
+      chains.chain_grows(recipe, table, head, lowest_bit)
+      linear.advance_of_packed(recipe, registers[..recipe.words])
+    }
+
+    step.run(edit registers)
+    product = product.shl(1)
+    spec head = head.next(recipe)
+  }
 }
 
 // Adds rows to this one until its state's lowest bit has no row, and returns that bit. Returns none
 // if nothing is left of the state.
 simd fn eliminate(edit row: [u64], rows: [List<u64>], step: Step) -> Int? {
+  spec recipe = step.recipe
+  spec table = table_of(recipe, rows)
+  spec given = row_of(recipe, old row)
+  proved require are_rows(recipe, rows) and is_row(recipe, row)
+  claim match result {
+    some(bit) => 0 <= bit < rows.size
+      and rows[bit].size == 0
+      and twos(row_of(recipe, row).state, rows.size) == bit
+    none => row_of(recipe, row).state == 0
+  }
+
+  claim is_row(recipe, row) and row_of(recipe, row) == sweep(table, given, result else rows.size)
+  claim terminates
+
+  spec var swept = 0
   for word in 0..step.words {
+    invariant is_swept(recipe, table, given, row, swept)
+      and every lower in 0..word { row[lower] == 0 }
+
     while row[word] != 0 {
+      invariant is_swept(recipe, table, given, row, swept)
+        and every lower in 0..word { row[lower] == 0 }
+      decreases rows.size - swept
+
       lowest_bit = word * step.word_bits + row[word].trailing_zeros()
+      proof {
+        lowest_bit_of_row(recipe, row, word)
+        chains.sweep_skips(table, given, swept, lowest_bit)
+      }
+
       other = rows[lowest_bit]
       if other.is_empty() { return lowest_bit }
+
+      spec before = row
       xor_into(edit row[..other.size], other)
+      spec swept = lowest_bit + 1
+      proof {
+        rows_add(recipe, before, other, row)
+        chains.sweep_clears(table, given, lowest_bit)
+        lower_words_are_zero(recipe, row, word)
+      }
     }
+  }
+
+  proof {
+    nothing_is_left(recipe, row)
+    chains.sweep_skips(table, given, swept, rows.size)
   }
 
   none
