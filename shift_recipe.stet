@@ -133,3 +133,10 @@ pub spec fn ShiftRecipe.after(self, start: [u64], steps: Int) -> [u64] {
   if steps <= 0 { return start }
   @run(@after(start, steps - 1) + zeros(@scratch_words), @operations.size)[..@words]
 }
+
+// Whether `end` is that many steps after `start`, or before it if `steps` is negative.
+pub spec fn ShiftRecipe.is_jump(self, start: [u64], steps: Int, end: [u64]) -> Bool {
+  @is_state(start)
+    and @is_state(end)
+    and if steps >= 0 { @after(start, steps) == end } else { @after(end, -steps) == start }
+}

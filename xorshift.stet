@@ -5,16 +5,19 @@
 // finds that polynomial by repeated squaring, which is far cheaper than squaring the matrix, and
 // then takes one step for each term.
 
-import big { Integer }
+import big { Integer, limbs_value }
 import ./characteristic
 import ./polynomial { Modulus, bit_length, has_bit, xor_into }
 import ./problems { BadRecipe, Refusal }
+import ./proofs/bits { above, packed }
+import ./proofs/linear { applied }
+import ./proofs/powers { divides_out }
 import ./proofs/steps as step_laws
 import ./shift_recipe { ShiftRecipe, are_narrow, is_recipe }
 import ./shifts { Operation, Step }
 
 pub type Xorshift { single_step: Step, modulus: Modulus }
-  claim @modulus.has_tables()
+  claim @modulus.has_tables() and divides_out(@single_step.recipe, @modulus.divisor())
 
 // Makes a generator whose state is `words` words of `word_bits` bits each, and whose step is the
 // operations in order. Scratch words are temporaries, numbered after the state's words. Each has to
@@ -61,6 +64,7 @@ pub fn Xorshift.step(self, state: [u64]) -> List<u64> fails Refusal {
 // Returns the state that's `steps` steps after this one, or before it if `steps` is negative.
 pub fn Xorshift.jump(self, state: [u64], steps: Int) -> List<u64> fails Refusal {
   claim succeeds == (@is_state(state) and (steps >= 0 or @is_invertible()))
+  claim if succeeds { @recipe().is_jump(state, steps, result) }
 
   @travel(state, steps < 0, [u64(i128(steps).abs())])
 }
@@ -68,26 +72,55 @@ pub fn Xorshift.jump(self, state: [u64], steps: Int) -> List<u64> fails Refusal 
 // The same as `jump`, for a count of any size.
 pub fn Xorshift.jump_far(self, state: [u64], steps: Integer) -> List<u64> fails Refusal {
   claim succeeds == (@is_state(state) and (steps.value() >= 0 or @is_invertible()))
+  claim if succeeds { @recipe().is_jump(state, steps.value(), result) }
 
   @travel(state, steps.sign() < 0, steps.magnitude.limbs)
 }
 
 // The count is given by its digits in base 2^64, with the lowest first.
 fn Xorshift.travel(self, state: [u64], is_backward: Bool, count: [u64]) -> List<u64> fails Refusal {
+  spec recipe = @recipe()
+  spec steps = limbs_value(count)
+  claim succeeds == (@is_state(state) and (not is_backward or @is_invertible()))
+  claim if succeeds {
+    recipe.is_jump(state, if is_backward { -steps } else { steps }, result)
+  }
+
   @check(state)
   if is_backward and not @is_invertible() { fail :not_invertible }
 
   // This is Horner's rule, with a step in place of each multiplication.
   terms = @modulus.power_of_x(is_backward, count)
   var registers = @single_step.registers()
+  spec (width, start) = (recipe.word_bits, packed(state, recipe.word_bits))
+  proof bits.packed_zeros(registers[..state.size], width)
   for term in reverse 0..bit_length(terms) {
-    invariant are_narrow(registers, @single_step.word_bits)
+    invariant are_narrow(registers, width)
+    invariant packed(registers[..state.size], width)
+      == applied(recipe, above(limbs_value(terms), term), start)
+
+    proof {
+      bits.above_one_more(limbs_value(terms), term)
+      linear.applied_splits(recipe, above(limbs_value(terms), term), start)
+      linear.advance_of_packed(recipe, registers[..state.size])
+    }
 
     @single_step.run(edit registers)
-    proof step_laws.sum_is_narrow(registers[..state.size], state, @single_step.word_bits)
-    if has_bit(terms, term) { xor_into(edit registers[..state.size], state) }
+    if has_bit(terms, term) {
+      spec before = registers[..state.size]
+      xor_into(edit registers[..state.size], state)
+      proof bits.packed_of_xor(before, state, registers[..state.size], width)
+    }
   }
 
+  proof powers.power_lands(
+    recipe,
+    @modulus.divisor(),
+    state,
+    is_backward,
+    steps,
+    registers[..state.size],
+  )
   registers.truncate(state.size)
   registers
 }

@@ -43,13 +43,6 @@ pub proof fn xor_is_narrow(a: u64, b: u64, word_bits: Int) {
   prove a ^ b <= u64.max_value() >> (64 - word_bits) by bits
 }
 
-pub proof fn sum_is_narrow(a: [u64], b: [u64], word_bits: Int) {
-  require 1 <= word_bits <= 64, a.size == b.size, are_narrow(a, word_bits), are_narrow(b, word_bits)
-  claim every at in 0..a.size { a[at] ^ b[at] < pow2(word_bits) } by {
-    xor_is_narrow(a[at], b[at], word_bits)
-  }
-}
-
 // The two parts of a rotation have no bit in common.
 proof fn rotation_is_xor(word: u64, shift: Int, word_bits: Int) {
   require 0 < shift < word_bits <= 64, word < pow2(word_bits)
