@@ -10,6 +10,7 @@ import big { Nat, limbs_value }
 import ./polynomial { xor_into }
 import ./proofs/bits { packed }
 import ./proofs/chains { Row, is_chain, is_settled, is_triangular, sweep }
+import ./proofs/inverses { keeps_constant, will_keep_constant }
 import ./proofs/limbwise
 import ./proofs/linear { annihilates, state_bits }
 import ./proofs/twos as factors { twos }
@@ -20,17 +21,22 @@ import ./shifts { Step }
 internal fn polynomial_of(step: Step) -> List<u64> {
   spec recipe = step.recipe
   claim annihilates(recipe, limbs_value(result))
+  claim if recipe.is_one_to_one() { limbs_value(result) % 2 == 1 }
   claim terminates
 
   // A row is a state, and then a polynomial that records which of the chain's states it's the sum
   // of. Row i's lowest bit is i, and it's empty until such a state turns up.
   var rows = List.filled(step.words * step.word_bits, List<u64>())
-  proof chains.starts_settled(recipe, table_of(recipe, rows))
+  proof {
+    chains.starts_settled(recipe, table_of(recipe, rows))
+    inverses.starts_with_constant(recipe, table_of(recipe, rows))
+  }
 
   // Each chain's record starts from the product of the factors so far, and so multiplies it.
   var product = Nat.from_u64(1)
   for start in 0..rows.size {
     invariant are_rows(recipe, rows) and is_settled(recipe, table_of(recipe, rows), product.value())
+    invariant keeps_constant(recipe, table_of(recipe, rows), product.value())
     invariant every done in 0..start { rows[done].size > 0 }
 
     if rows[start].is_empty() { product = follow_chain(edit rows, start, product, step) }
@@ -46,7 +52,9 @@ fn follow_chain(edit rows: [List<u64>], start: Size, take earlier_product: Nat, 
   spec recipe = step.recipe
   proved require are_rows(recipe, rows) and start < rows.size and rows[start].size == 0
   proved require is_settled(recipe, table_of(recipe, rows), earlier_product.value())
+  proved require keeps_constant(recipe, table_of(recipe, rows), earlier_product.value())
   claim are_rows(recipe, rows) and is_settled(recipe, table_of(recipe, rows), result.value())
+  claim keeps_constant(recipe, table_of(recipe, rows), result.value())
   claim every at in 0..rows.size {
     if at == start or (old rows)[at].size > 0 { rows[at].size > 0 }
   }
@@ -55,11 +63,13 @@ fn follow_chain(edit rows: [List<u64>], start: Size, take earlier_product: Nat, 
 
   var registers = step.registers(), product = earlier_product
   registers[start / step.word_bits] = u64(1) << (start % step.word_bits)
+  spec var earlier = table_of(recipe, rows)
   spec var head = Row { state: pow2(start), record: product.value() }
   proof {
     one_bit_state(recipe, registers, start)
     factors.twos_of_power(start, rows.size)
     chains.chain_starts(recipe, table_of(recipe, rows), head)
+    inverses.chain_starts(recipe, table_of(recipe, rows), head, start)
   }
 
   loop {
@@ -70,6 +80,7 @@ fn follow_chain(edit rows: [List<u64>], start: Size, take earlier_product: Nat, 
     invariant head
       == Row { state: packed(registers[..recipe.words], recipe.word_bits), record: product.value() }
     invariant are_rows(recipe, rows) and is_chain(recipe, table, head)
+    invariant will_keep_constant(recipe, earlier, table, pow2(start), head)
     invariant every at in 0..rows.size {
       if (old rows)[at].size > 0 { rows[at].size > 0 }
     }
@@ -98,6 +109,7 @@ fn follow_chain(edit rows: [List<u64>], start: Size, take earlier_product: Nat, 
 
       proof {
         chains.chain_ends(recipe, table, head)
+        inverses.chain_ends(recipe, earlier, table, pow2(start), head)
         records_are_dropped(recipe, before, rows)
         unfold row_of(recipe, row)
       }
@@ -109,11 +121,13 @@ fn follow_chain(edit rows: [List<u64>], start: Size, take earlier_product: Nat, 
     proof {
       row_is_stored(recipe, before, rows[lowest_bit], lowest_bit, rows)
       chains.chain_grows(recipe, table, head, lowest_bit)
+      inverses.chain_grows(recipe, earlier, table, pow2(start), head, lowest_bit)
       linear.advance_of_packed(recipe, registers[..recipe.words])
     }
 
     step.run(edit registers)
     product = product.shl(1)
+    spec earlier = table
     spec head = head.next(recipe)
   }
 }

@@ -140,3 +140,18 @@ pub spec fn ShiftRecipe.is_jump(self, start: [u64], steps: Int, end: [u64]) -> B
     and @is_state(end)
     and if steps >= 0 { @after(start, steps) == end } else { @after(end, -steps) == start }
 }
+
+// A list that may be too long for a program to hold.
+pub spec data Words { list: List<u64> }
+
+pub spec fn ShiftRecipe.collide(self, a: [u64], b: [u64]) -> Bool {
+  @is_state(a) and @is_state(b) and a != b and @after(a, 1) == @after(b, 1)
+}
+
+// Whether no two states step to the same one.
+pub spec fn ShiftRecipe.is_one_to_one(self) -> Bool {
+  opaque
+  every a: Words {
+    every b: Words { not @collide(a.list, b.list) }
+  }
+}

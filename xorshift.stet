@@ -10,6 +10,7 @@ import ./characteristic
 import ./polynomial { Modulus, bit_length, has_bit, xor_into }
 import ./problems { BadRecipe, Refusal }
 import ./proofs/bits { above, packed }
+import ./proofs/inverses
 import ./proofs/linear { applied }
 import ./proofs/powers { divides_out }
 import ./proofs/steps as step_laws
@@ -18,6 +19,7 @@ import ./shifts { Operation, Step }
 
 pub type Xorshift { single_step: Step, modulus: Modulus }
   claim @modulus.has_tables() and divides_out(@single_step.recipe, @modulus.divisor())
+  claim if @single_step.recipe.is_one_to_one() { @modulus.divisor().lower_terms % 2 == 1 }
 
 // Makes a generator whose state is `words` words of `word_bits` bits each, and whose step is the
 // operations in order. Scratch words are temporaries, numbered after the state's words. Each has to
@@ -40,7 +42,15 @@ pub fn Xorshift.new(
 }
 
 // Whether every state has exactly one before it. The polynomial's constant term is T's determinant.
-pub fn Xorshift.is_invertible(self) -> Bool { @modulus.can_divide_by_x() }
+pub fn Xorshift.is_invertible(self) -> Bool {
+  claim result == @recipe().is_one_to_one()
+
+  proof if @modulus.divisor().lower_terms % 2 == 1 {
+    inverses.constant_term_inverts(@recipe(), @modulus.divisor())
+  }
+
+  @modulus.can_divide_by_x()
+}
 
 // The generator's recipe, for use in claims.
 pub spec fn Xorshift.recipe(self) -> ShiftRecipe { @single_step.recipe }
