@@ -12,6 +12,7 @@ pub fn Lcg.distance(self, start: W, end: W) -> Nat? fails Refusal {
   claim succeeds == (@is_state(start) and @is_state(end))
   claim if succeeds { @is_measured(start, end, result) }
   claim terminates
+  claim never panics
 
   @check(start)
   @check(end)
@@ -34,6 +35,9 @@ pub fn Lcg.period(self, state: W) -> Nat fails Refusal {
   claim if succeeds and @is_invertible() {
     result.value() == pow2(cycles.period_bits(rule, state.number()))
   }
+
+  claim terminates
+  claim never panics
 
   @check(state)
   proof {
@@ -162,6 +166,8 @@ fn Lcg.distance_on_tail(self, start: W, end: W) -> Nat? {
 pub fn Lcg.compare_streams(self, first: Stream<W>, second: Stream<W>) -> Verdict fails Refusal {
   claim succeeds == (@is_state(first.start) and @is_state(second.start))
   claim if succeeds { result.is_right(@recurrence(), first, second) }
+  claim terminates
+  claim never panics
 
   @check(first.start)
   @check(second.start)

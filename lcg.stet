@@ -59,6 +59,9 @@ pub fn Lcg.new(multiplier: W, increment: W, bits: Int) -> Lcg<W> fails BadRecipe
     result.multiplier == multiplier and result.increment == increment and result.bits == bits
   }
 
+  claim terminates
+  claim never panics
+
   if not (1 <= bits <= W.width) { fail :bad_width(W.width) }
   var mask = W.from_u64(0)
   for bit in 0..bits {
@@ -145,6 +148,9 @@ pub fn Lcg.step(self, state: W) -> W fails Refusal {
     result.number() == (state.number() * @multiplier.number() + @increment.number()) % pow2(@bits)
   }
 
+  claim terminates
+  claim never panics
+
   @check(state)
   @next(state)
 }
@@ -156,6 +162,9 @@ pub fn Lcg.jump(self, state: W, steps: Int) -> W fails Refusal {
     @is_state(result) and @recurrence().is_jump(state.number(), steps, result.number())
   }
 
+  claim terminates
+  claim never panics
+
   @travel(state, steps < 0, [u64(i128(steps).abs())])
 }
 
@@ -165,6 +174,9 @@ pub fn Lcg.jump_far(self, state: W, steps: Integer) -> W fails Refusal {
   claim if succeeds {
     @is_state(result) and @recurrence().is_jump(state.number(), steps.value(), result.number())
   }
+
+  claim terminates
+  claim never panics
 
   @travel(state, steps.sign() < 0, steps.magnitude.limbs)
 }

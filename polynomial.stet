@@ -33,7 +33,8 @@ internal spec fn Modulus.divisor(self) -> Divisor {
 
 // This is only false while `new` is at work.
 internal spec fn Modulus.has_tables(self) -> Bool {
-  are_tables(@tables, @divisor(), @divisor().padded_degree(), 0)
+  @tables.size == @lower_terms.size / 4 * @high_halves()
+    and are_tables(@tables, @divisor(), @divisor().padded_degree(), 0)
 }
 
 spec fn Modulus.is_remainder(self, limbs: [u64]) -> Bool {
@@ -190,15 +191,20 @@ inline fn Modulus.square(self, remainder: [u64], edit out: [u64]) {
   spec start = limbs_value(remainder)
   spec end = divisor.padded_degree()
   spec square = divisor.square(start, end)
-  proved require @has_tables() and out.size == @lower_terms.size
+  proved require @has_tables() and remainder.size == out.size == @lower_terms.size
   claim @is_remainder(out) and limbs_value(out) == square
+  claim never panics
 
   (low_halves, high_halves) = (@low_halves(), @high_halves())
   for block in 0..out.size / 4 {
     invariant every done in 0..4 * block { out[done] == high_limb(divisor, start, end, done) }
 
     var sum: Block = [0; 4]
-    proof starts_sum(divisor, start, block)
+    proof {
+      starts_sum(divisor, start, block)
+      mul_monotonic(block + 1, out.size / 4, high_halves)
+    }
+
     for at, table in @tables[block * high_halves..(block + 1) * high_halves] {
       invariant is_sum(sum, divisor, start, 32 * (low_halves + at), block)
 
@@ -250,6 +256,7 @@ inline fn Modulus.square(self, remainder: [u64], edit out: [u64]) {
 
 fn Modulus.square_tables(self) -> List<SquareTable> {
   spec divisor = @divisor()
+  claim result.size == @lower_terms.size / 4 * @high_halves()
   claim are_tables(result, divisor, divisor.padded_degree(), 0)
 
   blocks = @lower_terms.size / 4

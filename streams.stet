@@ -9,6 +9,8 @@ pub data Stream<W: Word> { start: W, length: Nat }
 
 // For a longer stream, write `Stream { start, length }`.
 pub fn Stream.new(start: W, length: u64) -> Stream<W> {
+  claim result.start == start and result.length.value() == length
+
   Stream { start, length: Nat.from_u64(length) }
 }
 

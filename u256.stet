@@ -29,13 +29,27 @@ pub fn U256.from_u64(number: u64) -> U256 {
 
 // Returns none if the number needs more than 256 bits.
 pub fn U256.from_nat(number: Nat) -> U256? {
+  claim match result {
+    some(word) => word.value() == number.value()
+    none => number.value() >= 1 << 256
+  }
+
+  proof if number.limbs.size > 4 {
+    big.value_split_at_limb(number.limbs, 4)
+    Nat { limbs: number.limbs[4..] }.equals_by_value(Nat.zero())
+  }
+
   if number.limbs.size > 4 { return none }
   var limbs = [u64(0); 4]
   for at, limb in number.limbs { limbs[at] = limb }
   U256 { limbs }
 }
 
-pub fn U256.to_nat(self) -> Nat { Nat.from_limbs(@limbs) }
+pub fn U256.to_nat(self) -> Nat {
+  claim result.value() == @value()
+
+  Nat.from_limbs(@limbs)
+}
 
 // Returns the low 256 bits of a * factor + addend.
 internal inline fn multiply_add(a: U256, factor: U256, addend: U256) -> U256 {

@@ -35,6 +35,8 @@ pub fn Xorshift.new(
     result.recipe() == ShiftRecipe { word_bits, words, operations, scratch_words }
   }
 
+  claim terminates
+
   single_step = Step.new(word_bits, words, operations, scratch_words)
 
   // allow(slow-guard): the loop only looks for the polynomial's highest limb.
@@ -62,6 +64,8 @@ pub spec fn Xorshift.is_state(self, state: [u64]) -> Bool { @recipe().is_state(s
 pub fn Xorshift.step(self, state: [u64]) -> List<u64> fails Refusal {
   claim succeeds == @is_state(state)
   claim if succeeds { result == @recipe().after(state, 1) }
+  claim terminates
+  claim never panics
 
   @check(state)
   var registers = @single_step.registers()
@@ -75,6 +79,8 @@ pub fn Xorshift.step(self, state: [u64]) -> List<u64> fails Refusal {
 pub fn Xorshift.jump(self, state: [u64], steps: Int) -> List<u64> fails Refusal {
   claim succeeds == (@is_state(state) and (steps >= 0 or @is_invertible()))
   claim if succeeds { @recipe().is_jump(state, steps, result) }
+  claim terminates
+  claim never panics
 
   @travel(state, steps < 0, [u64(i128(steps).abs())])
 }
@@ -83,6 +89,8 @@ pub fn Xorshift.jump(self, state: [u64], steps: Int) -> List<u64> fails Refusal 
 pub fn Xorshift.jump_far(self, state: [u64], steps: Integer) -> List<u64> fails Refusal {
   claim succeeds == (@is_state(state) and (steps.value() >= 0 or @is_invertible()))
   claim if succeeds { @recipe().is_jump(state, steps.value(), result) }
+  claim terminates
+  claim never panics
 
   @travel(state, steps.sign() < 0, steps.magnitude.limbs)
 }
