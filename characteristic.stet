@@ -35,8 +35,8 @@ internal fn polynomial_of(step: Step) -> List<u64> {
   // Each chain's record starts from the product of the factors so far, and so multiplies it.
   var product = Nat.from_u64(1)
   for start in 0..rows.size {
+    // The product so far sends every row's state to 0.
     invariant are_rows(recipe, rows) and is_settled(recipe, table_of(recipe, rows), product.value())
-    invariant keeps_constant(recipe, table_of(recipe, rows), product.value())
     invariant every done in 0..start { rows[done].size > 0 }
 
     if rows[start].is_empty() { product = follow_chain(edit rows, start, product, step) }
@@ -75,10 +75,10 @@ fn follow_chain(edit rows: [List<u64>], start: Size, take earlier_product: Nat, 
   loop {
     spec table = table_of(recipe, rows)
 
-    invariant registers.size == recipe.words + recipe.scratch_words
-      and are_narrow(registers, recipe.word_bits)
     invariant head
       == Row { state: packed(registers[..recipe.words], recipe.word_bits), record: product.value() }
+
+    // proofs/chains.stet says what ties each row's record to its state.
     invariant are_rows(recipe, rows) and is_chain(recipe, table, head)
     invariant will_keep_constant(recipe, earlier, table, pow2(start), head)
     invariant every at in 0..rows.size {
@@ -97,15 +97,7 @@ fn follow_chain(edit rows: [List<u64>], start: Size, take earlier_product: Nat, 
     proof if rows[start].size == 0 { chains.sweep_keeps(table, head, 0, found else rows.size) }
     lowest_bit = found else {
       // Later chains treat this one's states as zero.
-      for at, edit stored in rows {
-        invariant every done in 0..at {
-          rows[done] == before[done][..min(before[done].size, recipe.words)]
-        }
-
-        invariant every left in at..rows.size { rows[left] == before[left] }
-
-        stored.truncate(step.words)
-      }
+      for edit stored in rows { stored.truncate(step.words) }
 
       proof {
         chains.chain_ends(recipe, table, head)

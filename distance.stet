@@ -81,7 +81,6 @@ fn Lcg.distance_on_cycle(self, start: W, end: W) -> Nat? {
   var count = [u64(0); 4], reached = start, wrong_bit = start.first_difference(end)
   spec var next_power = 0
   proof {
-    big.value_of_zeros(count)
     cycles.changed_bit_by_count(rule, from, 0)
     difference_in_low_bits(rule, start, end)
   }
@@ -121,7 +120,6 @@ fn Lcg.distance_on_cycle(self, start: W, end: W) -> Nat? {
     wrong_bit = reached.first_difference(end)
     spec next_power = power + 1
     proof {
-      prove big.limbs_value(count) == taken + pow2(power)
       prove rule.after(reached.number(), 0) == rule.after(from, taken + pow2(power))
       difference_in_low_bits(rule, reached, end)
       prove mended_bit < wrong_bit <= W.width
@@ -153,7 +151,6 @@ fn Lcg.distance_on_tail(self, start: W, end: W) -> Nat? {
     invariant every fewer in 0..steps { rule.after(from, fewer) != to }
 
     prove reached.is_same(end) == (reached.number() == to)
-    proof cycles.steps_add(rule, from, steps, 1)
     if reached == end { return Nat.from_u64(u64(steps)) }
     reached = @next(reached)
   }
@@ -205,11 +202,6 @@ fn Lcg.compare_tails(self, first: Stream<W>, second: Stream<W>) -> Verdict {
     distance = @distance_on_tail(second.start, state)
     if distance is some(found) and found.compare(second.length) < 0 {
       return :overlapping(Meeting { first: steps, second: found })
-    }
-
-    proof {
-      one_more_is_apart(rule, first, count, second, distance)
-      cycles.steps_add(rule, first.start.number(), count, 1)
     }
 
     state = @next(state)

@@ -92,7 +92,6 @@ fn squares<W: Word>(step: Leap<W>, bits: Size) -> List<Leap<W>> {
   proof first_leaps(step, bits)
   var leaps = List.filled(bits + 1, step), leap = step
   for power in 1..bits + 1 {
-    invariant leaps[0].recurrence(bits) == rule and leap.takes(rule, pow2(power - 1))
     invariant every done in 0..power { leaps[done].takes(rule, pow2(done)) }
 
     proof leaps_add(rule, leap, pow2(power - 1), leap, pow2(power - 1))
@@ -118,11 +117,7 @@ fn inverses<W: Word>(ahead: [Leap<W>]) -> List<Leap<W>> {
     invariant leap.takes(rule, pow2(bits) - pow2(power))
     invariant every done in power..ahead.size { leaps[done].takes(rule, pow2(bits) - pow2(done)) }
 
-    proof {
-      pow2_grows(power + 1, bits)
-      leaps_add(rule, leap, pow2(bits) - pow2(power + 1), ahead[power], pow2(power))
-    }
-
+    proof leaps_add(rule, leap, pow2(bits) - pow2(power + 1), ahead[power], pow2(power))
     leap = leap.then(ahead[power])
     leaps[power] = leap
   }
@@ -205,7 +200,6 @@ inline fn Lcg.travel(self, state: W, is_backward: Bool, count: [u64]) -> W fails
     while left != 0 {
       invariant taken >= 0
         and taken + big.place_value(2 * at) * left == big.limbs_value(count[..at + 1])
-      invariant has_traveled(rule, state.number(), is_backward, taken, reached.number())
 
       power = 64 * at + masks.first_set_bit(left)
       proof {

@@ -81,7 +81,6 @@ internal simd fn Modulus.power_of_x(self, is_negative: Bool, exponent: [u64]) ->
 
   var power = @one(), spare = @one()
   for bit in reverse 0..bit_length(exponent) {
-    invariant @is_remainder(power) and spare.size == power.size
     invariant limbs_value(power) == @divisor().power(is_negative, above(limbs_value(exponent), bit))
 
     proof {
@@ -129,7 +128,6 @@ inline fn Modulus.multiply_by_x(self, edit remainder: [u64]) {
   for at, edit limb in remainder {
     invariant carry == if at == 0 { 0 } else { limb_at(cleared, at - 1) >> 63 }
     invariant every done in 0..at { remainder[done] == limb_at(product, done) }
-    invariant every left in at..remainder.size { remainder[left] == limb_at(cleared, left) }
 
     proof limb_times_x(@divisor(), start, cleared, top, at)
     shifted = (limb <<% 1) | carry
@@ -155,7 +153,6 @@ inline fn Modulus.divide_by_x(self, edit remainder: [u64]) {
     limbwise.limbs_of_value(@lower_terms)
     bits.xor_fits(start, @divisor().lower_terms, @degree)
     limbwise.limb_past_end(even, @degree, remainder.size)
-    bit_of_limbs(remainder, 0)
   }
 
   constant = remainder[0] & 1
@@ -163,7 +160,6 @@ inline fn Modulus.divide_by_x(self, edit remainder: [u64]) {
   for at in reverse 0..remainder.size {
     invariant carry == limb_at(even, at) <<% 63
     invariant every done in at..remainder.size { remainder[done] == limb_at(even / 2, done) }
-    invariant every left in 0..at { remainder[left] == limb_at(start, left) }
 
     proof limb_over_x(@divisor(), start, constant, at)
     sum = remainder[at] ^ (@lower_terms[at] & (0 -% constant))
@@ -197,20 +193,13 @@ inline fn Modulus.square(self, remainder: [u64], edit out: [u64]) {
 
   (low_halves, high_halves) = (@low_halves(), @high_halves())
   for block in 0..out.size / 4 {
+    // The tables give the square of the high halves, and the low halves are added afterward.
     invariant every done in 0..4 * block { out[done] == high_limb(divisor, start, end, done) }
 
     var sum: Block = [0; 4]
-    proof {
-      starts_sum(divisor, start, block)
-      mul_monotonic(block + 1, out.size / 4, high_halves)
-    }
-
     for at, table in @tables[block * high_halves..(block + 1) * high_halves] {
-      invariant is_sum(sum, divisor, start, 32 * (low_halves + at), block)
-
       coefficients = half(remainder, low_halves + at)
       proof index_splits(block, at, high_halves)
-      prove is_table(table, divisor, low_halves + at, block, end)
       for group in 0..8 {
         invariant is_sum(sum, divisor, start, 32 * (low_halves + at) + 4 * group, block)
 
@@ -231,7 +220,6 @@ inline fn Modulus.square(self, remainder: [u64], edit out: [u64]) {
       }
     }
 
-    proof unfold is_sum(sum, divisor, start, end, block)
     out[4 * block..4 * block + 4].copy_from(sum)
   }
 
@@ -284,7 +272,6 @@ fn Modulus.square_tables(self) -> List<SquareTable> {
       proof tables_take_term(before, tables, divisor, square, first + term, block)
     }
 
-    proof every_block_is_ahead(tables, divisor, first + term, blocks)
     @multiply_by_x(edit square)
     @multiply_by_x(edit square)
   }
@@ -297,16 +284,8 @@ inline fn add_term(edit choices: [Block; 16], term: Int, square: [u64]) {
   require 0 <= term < 4, square.size == 4
   claim adds_term(old choices, choices, term, square)
 
-  spec before = choices
   earlier = 1 << term
   for choice in 0..earlier {
-    invariant every kept in 0..earlier { choices[kept] == before[kept] }
-    invariant every done in 0..choice {
-      every lane in 0..4 {
-        choices[earlier + done][lane] == before[done][lane] ^ square[lane]
-      }
-    }
-
     var sum = choices[choice]
     for lane in 0..4 { sum[lane] ^= square[lane] }
     choices[earlier + choice] = sum
@@ -336,10 +315,7 @@ internal fn bit_length(limbs: [u64]) -> Size {
   claim above(limbs_value(limbs), result) == 0
   claim result == 0 or above(limbs_value(limbs), result - 1) == 1
 
-  at = limbs.find_last_where(limb => limb != 0) else {
-    proof big.value_of_zeros(limbs)
-    return 0
-  }
+  at = limbs.find_last_where(limb => limb != 0) else return 0
 
   proof {
     highest_bit(limbs, at)

@@ -158,7 +158,6 @@ internal inline fn Step.run(self, edit registers: [u64]) {
 
   spec (start, operations) = (registers, @recipe.operations)
   for at, instruction in @instructions {
-    invariant are_allowed(@word_bits, @words, operations, @recipe.scratch_words, at)
     invariant registers == @recipe.run(start, at)
 
     proof {

@@ -34,10 +34,7 @@ pub fn U256.from_nat(number: Nat) -> U256? {
     none => number.value() >= 1 << 256
   }
 
-  proof if number.limbs.size > 4 {
-    big.value_split_at_limb(number.limbs, 4)
-    Nat { limbs: number.limbs[4..] }.equals_by_value(Nat.zero())
-  }
+  proof if number.limbs.size > 4 { Nat { limbs: number.limbs[4..] }.equals_by_value(Nat.zero()) }
 
   if number.limbs.size > 4 { return none }
   var limbs = [u64(0); 4]

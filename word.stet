@@ -62,8 +62,6 @@ pub u64 is Word {
   inline fn masked(self, mask: u64) -> u64 {
     claim every bits in 0..=64 {
       if mask == pow2(bits) - 1 { result == self % pow2(bits) }
-    } by {
-      masks_one_limb(self, mask, bits)
     }
 
     self & mask

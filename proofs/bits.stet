@@ -45,7 +45,6 @@ pub proof fn xor_regroups(a: Int, b: Int, c: Int, d: Int) {
     xor_halves(c, d)
     xor_halves(a, c)
     xor_halves(b, d)
-    xor_halves(xor(a, b), xor(c, d))
     xor_halves(xor(a, c), xor(b, d))
     (left, right) = (xor(xor(a, b), xor(c, d)), xor(xor(a, c), xor(b, d)))
     prove left / 2 == right / 2
@@ -59,13 +58,6 @@ pub proof fn xor_halves(a: Int, b: Int) {
   claim xor(a, b) / 2 == xor(a / 2, b / 2)
 }
 
-pub proof fn xor_commutes(a: Int, b: Int) {
-  require a >= 0, b >= 0
-  claim xor(a, b) == xor(b, a)
-
-  xor_regroups(0, a, b, 0)
-}
-
 pub proof fn xor_associates(a: Int, b: Int, c: Int) {
   require a >= 0, b >= 0, c >= 0
   claim xor(xor(a, b), c) == xor(a, xor(b, c))
@@ -76,19 +68,13 @@ pub proof fn xor_associates(a: Int, b: Int, c: Int) {
 pub proof fn xor_cancels(a: Int, b: Int) {
   require a >= 0, b >= 0
   claim xor(xor(a, b), b) == a, xor(a, xor(a, b)) == b
-
-  xor_associates(a, b, b)
-  xor_associates(a, a, b)
 }
 
 pub proof fn xor_of_words(a: u64, b: u64) {
   decreases a + b
   claim xor(a, b) == a ^ b
 
-  if a + b > 0 {
-    xor_of_words(a / 2, b / 2)
-    prove (a ^ b) / 2 == (a / 2) ^ (b / 2) and (a ^ b) % 2 == (a + b) % 2 by bits
-  }
+  if a + b > 0 { xor_of_words(a / 2, b / 2) }
 }
 
 pub proof fn above_is_quotient(number: Int, count: Int) {
@@ -97,12 +83,7 @@ pub proof fn above_is_quotient(number: Int, count: Int) {
   claim above(number, count) == number / pow2(count)
   claim (above(number, count) == 0) == (number < pow2(count))
 
-  if count > 0 {
-    above_is_quotient(number / 2, count - 1)
-    (quotient, remainder) = (number / 2 / pow2(count - 1), number / 2 % pow2(count - 1))
-    multiply_both_sides(pow2(count), 2 * pow2(count - 1), quotient)
-    division_is_unique(number, pow2(count), quotient, 2 * remainder + number % 2)
-  }
+  if count > 0 { above_is_quotient(number / 2, count - 1) }
 }
 
 pub proof fn above_adds(number: Int, first: Int, second: Int) {
@@ -116,8 +97,6 @@ pub proof fn above_adds(number: Int, first: Int, second: Int) {
 pub proof fn above_one_more(number: Int, count: Int) {
   require number >= 0, count >= 0
   claim above(number, count + 1) == above(number, count) / 2
-
-  above_adds(number, count, 1)
 }
 
 pub proof fn above_of_xor(a: Int, b: Int, count: Int) {
@@ -126,10 +105,7 @@ pub proof fn above_of_xor(a: Int, b: Int, count: Int) {
   claim above(xor(a, b), count) == xor(above(a, count), above(b, count))
   claim is_set(xor(a, b), count) == (is_set(a, count) != is_set(b, count))
 
-  if count > 0 {
-    xor_halves(a, b)
-    above_of_xor(a / 2, b / 2, count - 1)
-  }
+  if count > 0 { above_of_xor(a / 2, b / 2, count - 1) }
 }
 
 pub proof fn xor_fits(a: Int, b: Int, count: Int) {
@@ -150,8 +126,6 @@ pub proof fn xor_splits(a: Int, high_a: Int, b: Int, high_b: Int, count: Int) {
     half = pow2(count - 1)
     xor_splits(a / 2, high_a, b / 2, high_b, count - 1)
     multiply_both_sides(pow2(count), 2 * half, high_a)
-    multiply_both_sides(pow2(count), 2 * half, high_b)
-    multiply_both_sides(pow2(count), 2 * half, xor(high_a, high_b))
     (x, y) = (a + pow2(count) * high_a, b + pow2(count) * high_b)
     prove x / 2 == a / 2 + half * high_a and x % 2 == a % 2
     prove y / 2 == b / 2 + half * high_b and y % 2 == b % 2
@@ -182,7 +156,6 @@ pub proof fn below_and_above(number: Int, count: Int) {
     xor_of_top_bit(below(number, count - 1), count - 1)
     rest = above(number, count - 1)
     multiply_both_sides(rest, 2 * (rest / 2) + rest % 2, pow2(count - 1))
-    multiply_both_sides(pow2(count), 2 * pow2(count - 1), rest / 2)
   }
 }
 
@@ -235,7 +208,6 @@ pub proof fn packed_fits(words: [u64], width: Int) {
   if words.size > 0 {
     packed_fits(words[1..], width)
     pow2_of_sum(width, width * (words.size - 1))
-    mul_monotonic(packed(words[1..], width) + 1, pow2(width * (words.size - 1)), pow2(width))
   }
 }
 
@@ -244,10 +216,7 @@ pub proof fn digit_of_packed(words: [u64], width: Int, at: Int) {
   decreases at
   claim digit(packed(words, width), width, at) == (words.get(at) else 0)
 
-  if words.size > 0 {
-    division_is_unique(packed(words, width), pow2(width), packed(words[1..], width), words[0])
-    if at > 0 { digit_of_packed(words[1..], width, at - 1) }
-  }
+  if words.size > 0 and at > 0 { digit_of_packed(words[1..], width, at - 1) }
 }
 
 pub proof fn packed_from_digits(words: [u64], width: Int, number: Int) {
@@ -259,13 +228,8 @@ pub proof fn packed_from_digits(words: [u64], width: Int, number: Int) {
   if words.size > 0 {
     rest = number / pow2(width)
     pow2_of_sum(width, width * (words.size - 1))
-    quotient_bound(number, pow2(width), pow2(width * (words.size - 1)))
-    prove every at in 0..words.size - 1 { words[1..][at] == digit(rest, width, at) } by {
-      prove words[at + 1] == digit(number, width, at + 1)
-    }
 
     packed_from_digits(words[1..], width, rest)
-    multiply_both_sides(packed(words[1..], width), rest, pow2(width))
   }
 }
 
@@ -294,14 +258,11 @@ pub proof fn packed_of_xor(words: [u64], other: [u64], sum: [u64], width: Int) {
 
   (a, b) = (packed(words, width), packed(other, width))
   packed_fits(words, width)
-  packed_fits(other, width)
-  mul_monotonic(other.size, words.size, width)
   pow2_grows(width * other.size, width * words.size)
   xor_fits(a, b, width * words.size)
   prove every at in 0..sum.size { sum[at] == digit(xor(a, b), width, at) } by {
     digit_of_xor(a, b, width, at)
     digit_of_packed(words, width, at)
-    digit_of_packed(other, width, at)
   }
 
   packed_from_digits(sum, width, xor(a, b))
@@ -331,6 +292,5 @@ pub proof fn packed_bit(words: [u64], width: Int, at: Int, bit: Int) {
   } else {
     packed_bit(words[1..], width, at - 1, bit)
     pow2_of_sum(width, width * (at - 1) + bit)
-    multiply_both_sides(packed(words[1..], width), pow2(width * (at - 1) + bit), pow2(width))
   }
 }

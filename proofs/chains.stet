@@ -43,10 +43,7 @@ pub proof fn twos_of_xor(a: Int, b: Int, most: Int) {
 
   claim if twos(a, most) == twos(b, most) < most { twos(xor(a, b), most) > twos(a, most) }
 
-  if most > 0 and a % 2 == 0 and b % 2 == 0 {
-    twos_of_xor(a / 2, b / 2, most - 1)
-    bits.xor_halves(a, b)
-  }
+  if most > 0 and a % 2 == 0 and b % 2 == 0 { twos_of_xor(a / 2, b / 2, most - 1) }
 }
 
 pub proof fn lowest_bit_is_set(number: Int, most: Int, bit: Int) {
@@ -153,15 +150,11 @@ pub proof fn starts_settled(recipe: ShiftRecipe, table: [Row]) {
   claim is_settled(recipe, table, 1), is_triangular(table)
 
   linear.applied_is_linear(recipe, 1, 0, 0)
-  unfold is_settled(recipe, table, 1)
 }
 
 pub proof fn chain_starts(recipe: ShiftRecipe, table: [Row], head: Row) {
   require is_settled(recipe, table, head.record)
   claim is_chain(recipe, table, head)
-
-  unfold is_settled(recipe, table, head.record)
-  unfold is_chain(recipe, table, head)
 }
 
 pub spec fn Row.next(self, recipe: ShiftRecipe) -> Row {
@@ -176,9 +169,6 @@ proof fn swept_head_agrees(recipe: ShiftRecipe, table: [Row], head: Row, count: 
 
   unfold is_chain(recipe, table, head)
   sweep_agrees(recipe, table, head, count, head)
-  prove every at in 0..table.size { agree(recipe, table[at], swept) } by {
-    sweep_agrees(recipe, table, head, count, table[at])
-  }
 }
 
 pub proof fn chain_grows(recipe: ShiftRecipe, table: [Row], head: Row, bit: Int) {
@@ -188,10 +178,7 @@ pub proof fn chain_grows(recipe: ShiftRecipe, table: [Row], head: Row, bit: Int)
   claim is_chain(recipe, grown, head.next(recipe))
 
   swept_head_agrees(recipe, table, head, bit)
-  unfold is_chain(recipe, table, head)
-  unfold is_chain(recipe, grown, head.next(recipe))
   prove every at in 0..grown.size { agree(recipe, grown[at], head.next(recipe)) } by {
-    prove agree(recipe, grown[at], head)
     linear.applied_commutes(recipe, grown[at].record, head.state)
     linear.applied_splits(recipe, 2 * head.record, grown[at].state)
   }
@@ -213,7 +200,6 @@ pub proof fn chain_ends(recipe: ShiftRecipe, table: [Row], head: Row) {
     is_triangular(without_records(table))
 
   swept_head_agrees(recipe, table, head, table.size)
-  unfold is_settled(recipe, without_records(table), last.record)
   prove every at in 0..table.size { applied(recipe, last.record, table[at].state) == 0 } by {
     linear.applied_is_linear(recipe, table[at].record, 0, 0)
   }
@@ -228,8 +214,6 @@ proof fn full_table_clears(table: [Row], row: Row, count: Int) {
     full_table_clears(table, row, count - 1)
     if twos(sweep(table, row, count - 1).state, table.size) == count - 1 {
       sweep_clears(table, row, count - 1)
-    } else {
-      sweep_skips(table, row, count - 1, count)
     }
   }
 }
@@ -240,7 +224,6 @@ proof fn sweep_is_unseen(recipe: ShiftRecipe, table: [Row], product: Int, row: R
   claim applied(recipe, product, sweep(table, row, count).state)
     == applied(recipe, product, row.state)
 
-  unfold is_settled(recipe, table, product)
   if count > 0 {
     sweep_is_unseen(recipe, table, product, row, count - 1)
     linear.applied_is_linear(
@@ -261,7 +244,6 @@ pub proof fn full_table_annihilates(recipe: ShiftRecipe, table: [Row], product: 
   require every row in table { row.state != 0 }
   claim annihilates(recipe, product)
 
-  unfold annihilates(recipe, product)
   linear.applied_is_linear(recipe, product, 0, 0)
   prove every state in 0..pow2(table.size) { applied(recipe, product, state) == 0 } by {
     row = Row { state, record: 0 }

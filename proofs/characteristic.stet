@@ -45,9 +45,6 @@ proof fn joins_row(recipe: ShiftRecipe, row: [u64], state: [u64], record: [u64])
   claim is_row(recipe, row),
     row_of(recipe, row)
       == Row { state: packed(state, recipe.word_bits), record: limbs_value(record) }
-
-  unfold row_of(recipe, row)
-  prove row[..recipe.words] == state and row[recipe.words..] == record
 }
 
 proof fn lowest_bit_of_word(word: u64, most: Int) {
@@ -55,9 +52,7 @@ proof fn lowest_bit_of_word(word: u64, most: Int) {
   decreases most
   claim twos(word, most) == min(word.trailing_zeros(), most)
 
-  if word % 2 == 1 {
-    prove word.trailing_zeros() == 0
-  } else if most > 0 {
+  if word % 2 == 0 and most > 0 {
     prove word.trailing_zeros() == 1 + (word / 2).trailing_zeros() by bits
     lowest_bit_of_word(word / 2, most - 1)
   }
@@ -76,7 +71,6 @@ proof fn lowest_bit_of_packed(words: [u64], width: Int, at: Int) {
   factors.twos_of_product(pow2(width), rest, most)
   if at == 0 {
     lowest_bit_of_word(words[0], width)
-    lowest_bit_of_word(words[0], most)
     factors.twos_of_small(words[0], width)
     factors.twos_of_sum(words[0], pow2(width) * rest, most)
   } else {
@@ -94,9 +88,7 @@ proof fn lowest_bit_of_row(recipe: ShiftRecipe, row: [u64], word: Int) {
   spec bit = word * recipe.word_bits + row[word].trailing_zeros()
   claim twos(row_of(recipe, row).state, state_bits(recipe)) == bit, 0 <= bit < state_bits(recipe)
 
-  unfold row_of(recipe, row)
   lowest_bit_of_packed(row[..recipe.words], recipe.word_bits, word)
-  mul_monotonic(word + 1, recipe.words, recipe.word_bits)
 }
 
 // The words before the one that has the lowest bit are 0.
@@ -109,7 +101,6 @@ proof fn lower_words_are_zero(recipe: ShiftRecipe, row: [u64], word: Int) {
   if word > 0 {
     lower_words_are_zero(recipe, row, word - 1)
     if row[word - 1] != 0 {
-      lowest_bit_of_row(recipe, row, word - 1)
       lowest_bit_of_packed(row[..recipe.words], recipe.word_bits, word - 1)
     }
   }
@@ -121,9 +112,6 @@ proof fn rows_add(recipe: ShiftRecipe, row: [u64], other: [u64], sum: [u64]) {
   claim is_row(recipe, sum), row_of(recipe, sum) == row_of(recipe, row).plus(row_of(recipe, other))
 
   words = recipe.words
-  unfold row_of(recipe, row)
-  unfold row_of(recipe, other)
-  unfold row_of(recipe, sum)
   bits.packed_of_xor(row[..words], other[..words], sum[..words], recipe.word_bits)
   limbwise.value_of_xor(row[words..], other[words..], sum[words..])
 }
@@ -132,7 +120,6 @@ proof fn nothing_is_left(recipe: ShiftRecipe, row: [u64]) {
   require is_row(recipe, row), every word in 0..recipe.words { row[word] == 0 }
   claim row_of(recipe, row).state == 0
 
-  unfold row_of(recipe, row)
   bits.packed_zeros(row[..recipe.words], recipe.word_bits)
 }
 
@@ -146,7 +133,6 @@ proof fn one_bit_state(recipe: ShiftRecipe, registers: [u64], bit: Int) {
 
   claim are_narrow(registers, width), packed(registers[..recipe.words], width) == pow2(bit)
 
-  quotient_bound(bit, width, recipe.words)
   pow2_is_shift(bit % width)
   pow2_grows(bit % width + 1, width)
   bits.packed_bit(registers[..recipe.words], width, bit / width, bit % width)
@@ -165,7 +151,6 @@ proof fn row_is_stored(
   claim are_rows(recipe, next),
     table_of(recipe, next) == table_of(recipe, rows).with_item_at(bit, row_of(recipe, row))
 
-  unfold row_of(recipe, row)
   linear.unpacks(recipe, row[..recipe.words])
 }
 
@@ -177,9 +162,5 @@ proof fn records_are_dropped(recipe: ShiftRecipe, rows: [List<u64>], next: [List
 
   prove every at in 0..rows.size {
     row_of(recipe, next[at]) == Row { state: row_of(recipe, rows[at]).state, record: 0 }
-  } by {
-    unfold row_of(recipe, rows[at])
-    unfold row_of(recipe, next[at])
-    if rows[at].size > 0 { prove next[at][..recipe.words] == rows[at][..recipe.words] }
   }
 }

@@ -40,7 +40,6 @@ pub proof fn shared_bits_after(rule: Recurrence, a: Int, b: Int, steps: Int) {
     (x, y) = (rule.after(a, steps - 1), rule.after(b, steps - 1))
     (next_x, next_y) = (x * rule.multiplier + rule.increment, y * rule.multiplier + rule.increment)
     twos_of_remainders(next_x, next_y, rule.bits)
-    prove next_x - next_y == (x - y) * rule.multiplier
     twos_of_product(x - y, rule.multiplier, rule.bits)
   }
 }
@@ -48,7 +47,6 @@ pub proof fn shared_bits_after(rule: Recurrence, a: Int, b: Int, steps: Int) {
 pub proof fn odd_is_one_to_one(rule: Recurrence) {
   claim rule.is_one_to_one() == (rule.multiplier % 2 == 1)
 
-  unfold rule.is_one_to_one()
   if rule.multiplier % 2 == 1 {
     prove every a in 0..pow2(rule.bits) {
       every b in 0..pow2(rule.bits) { a == b or rule.after(a, 1) != rule.after(b, 1) }
@@ -60,7 +58,6 @@ pub proof fn odd_is_one_to_one(rule: Recurrence) {
     // The top bit is lost.
     top = pow2(rule.bits - 1)
     multiply_both_sides(rule.multiplier, 2 * (rule.multiplier / 2), top)
-    multiply_both_sides(pow2(rule.bits), 2 * top, rule.multiplier / 2)
     remainders_multiply_add(pow2(rule.bits), rule.multiplier / 2, rule.increment, pow2(rule.bits))
     prove rule.after(top, 0) == top and rule.after(0, 0) == 0
     prove rule.after(top, 1) == rule.after(0, 1)
@@ -90,13 +87,7 @@ proof fn series_in_pairs(ratio: Int, pairs: Int) {
   decreases pairs
   claim series(ratio, 2 * pairs) == (1 + ratio) * series(ratio * ratio, pairs)
 
-  if pairs > 0 {
-    series_in_pairs(ratio, pairs - 1)
-    (before, halved) = (series(ratio, 2 * pairs - 2), series(ratio * ratio, pairs - 1))
-    multiply_both_sides(series(ratio, 2 * pairs - 1), 1 + ratio * before, ratio)
-    multiply_both_sides(before, (1 + ratio) * halved, ratio * ratio)
-    multiply_both_sides(series(ratio * ratio, pairs), 1 + ratio * ratio * halved, 1 + ratio)
-  }
+  if pairs > 0 { series_in_pairs(ratio, pairs - 1) }
 }
 
 proof fn twos_of_series(ratio: Int, terms: Int, most: Int) {
@@ -109,18 +100,10 @@ proof fn twos_of_series(ratio: Int, terms: Int, most: Int) {
   half = ratio / 2
   rest = series(ratio * ratio, terms / 2)
   series_in_pairs(ratio, terms / 2)
-  if terms % 2 == 1 {
-    multiply_both_sides(1 + ratio, 2 * (half + 1), rest)
-    multiply_both_sides(series(ratio, terms - 1), 2 * ((half + 1) * rest), ratio)
-    prove series(ratio, terms) == 1 + 2 * ((half + 1) * rest * ratio)
-  } else {
+  if terms % 2 == 0 {
     // An odd square is 1 more than a multiple of 4.
     multiply_both_sides(ratio, 2 * half + 1, ratio)
-    multiply_both_sides(ratio, 2 * half + 1, half)
-    prove ratio * ratio == 4 * (half * half + half) + 1
-    prove twos(1 + ratio * ratio, most) == 1
     twos_of_series(ratio * ratio, terms / 2, most)
-    prove twos(rest, most) == twos(terms / 2, most)
     twos_of_product(1 + ratio, rest, most)
     twos_of_fewer(terms / 2, most - 1, most)
   }
@@ -138,19 +121,7 @@ proof fn closed_formula(rule: Recurrence, start: Int, steps: Int) {
   claim rule.after(start, steps)
     == (start + series(rule.multiplier, steps) * stride(rule, start)) % pow2(rule.bits)
 
-  if steps > 0 {
-    closed_formula(rule, start, steps - 1)
-    (earlier, added) = (series(rule.multiplier, steps - 1), stride(rule, start))
-    remainders_multiply_add(
-      start + earlier * added,
-      rule.multiplier,
-      rule.increment,
-      pow2(rule.bits),
-    )
-    multiply_both_sides(series(rule.multiplier, steps), 1 + rule.multiplier * earlier, added)
-    prove (start + earlier * added) * rule.multiplier + rule.increment
-      == start + series(rule.multiplier, steps) * added
-  }
+  if steps > 0 { closed_formula(rule, start, steps - 1) }
 }
 
 // The lowest bit that this many steps change, or `bits` if they lead back to the start.
@@ -184,10 +155,7 @@ pub proof fn changed_bit_by_count(rule: Recurrence, start: Int, steps: Int) {
   changed_bit_by_series(rule, start, 1)
   changed_bit_by_series(rule, start, 2)
   changed_bit_by_series(rule, start, steps)
-  twos_of_series(rule.multiplier, 1, rule.bits)
-  twos_of_series(rule.multiplier, 2, rule.bits)
   twos_of_series(rule.multiplier, steps, rule.bits)
-  twos_of_power(1, rule.bits)
 }
 
 // It's the same bit from anywhere on the cycle.
@@ -197,7 +165,6 @@ pub proof fn changed_bit_later(rule: Recurrence, start: Int, first: Int, steps: 
     == changed_bit(rule, start, steps)
 
   steps_add(rule, start, steps, first)
-  steps_add(rule, start, 0, first)
   shared_bits_after(rule, rule.after(start, steps), rule.after(start, 0), first)
 }
 
@@ -338,7 +305,6 @@ pub proof fn same_place(rule: Recurrence, start: Int, i: Int, j: Int) {
   returns_at_period(rule, start, near, far - near)
   twos_of_multiple(far - near, period_bits(rule, start))
   twos_of_remainders(far, near, period_bits(rule, start))
-  twos_of_small(far % period - near % period, period_bits(rule, start))
 }
 
 // If two walks meet, the first goes on to the second's start.
@@ -352,10 +318,4 @@ pub proof fn never_meet(rule: Recurrence, a: Int, i: Int, b: Int, j: Int) {
   long_leaps_agree(rule, b, j + rule.bits)
   steps_add(rule, b, j, rest)
   steps_add(rule, a, i, rest)
-  misses(rule, a, b, Steps { count: i + rest })
-}
-
-pub proof fn misses(rule: Recurrence, start: Int, end: Int, steps: Steps) {
-  require start >= 0, rule.never_reaches(start, end)
-  claim rule.after(start, steps.count) != end
 }

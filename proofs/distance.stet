@@ -77,29 +77,6 @@ proof fn places_settle_verdict<W: Word>(
   }
 }
 
-proof fn one_more_is_apart<W: Word>(
-  rule: Recurrence,
-  first: Stream<W>,
-  count: Int,
-  second: Stream<W>,
-  distance: Nat?,
-) {
-  spec (start, end) = (second.start.number(), rule.after(first.start.number(), count))
-
-  require are_apart(rule, first, count, second)
-  require match distance {
-    some(steps) =>
-      steps.value() >= second.length.value() and rule.is_distance(start, end, steps.value())
-    none => rule.never_reaches(start, end)
-  }
-
-  claim are_apart(rule, first, count + 1, second)
-
-  prove every j in 0..second.length.value() { rule.after(start, j) != end } by {
-    if distance is none { cycles.misses(rule, start, end, Steps { count: j }) }
-  }
-}
-
 proof fn tail_stays_apart<W: Word>(rule: Recurrence, first: Stream<W>, second: Stream<W>) {
   require rule.multiplier % 2 == 0, are_apart(rule, first, rule.bits + 1, second)
   claim are_apart(rule, first, first.length.value(), second)

@@ -17,12 +17,10 @@ pub proof fn constant_term_inverts(recipe: ShiftRecipe, divisor: Divisor) {
   require divides_out(recipe, divisor), divisor.lower_terms % 2 == 1
   claim recipe.is_one_to_one()
 
-  unfold recipe.is_one_to_one()
   prove every a: Words {
     every b: Words { not recipe.collide(a.list, b.list) }
   } by {
     steps_back(recipe, divisor, a.list)
-    steps_back(recipe, divisor, b.list)
   }
 }
 
@@ -35,18 +33,9 @@ proof fn steps_back(recipe: ShiftRecipe, divisor: Divisor, state: [u64]) {
 
   number = packed(state, recipe.word_bits)
   linear.unpacks(recipe, state)
-  linear.advance_of_packed(recipe, state)
   linear.advance_of_zero(recipe)
   linear.applied_commutes(recipe, divisor.over_x(1), number)
   powers.over_x_steps_back(recipe, divisor, 1, number)
-  prove earlier == number
-}
-
-proof fn never_collide(recipe: ShiftRecipe, a: Words, b: Words) {
-  require recipe.is_one_to_one()
-  claim not recipe.collide(a.list, b.list)
-
-  unfold recipe.is_one_to_one()
 }
 
 proof fn advance_is_one_to_one(recipe: ShiftRecipe, a: Int, b: Int) {
@@ -58,13 +47,10 @@ proof fn advance_is_one_to_one(recipe: ShiftRecipe, a: Int, b: Int) {
 
   (left, right) =
     (digits(a, recipe.word_bits, recipe.words), digits(b, recipe.word_bits, recipe.words))
-  unfold advance(recipe, a)
-  unfold advance(recipe, b)
   linear.step_keeps_state(recipe, left)
   linear.step_keeps_state(recipe, right)
   linear.unpacks(recipe, recipe.after(left, 1))
   linear.unpacks(recipe, recipe.after(right, 1))
-  never_collide(recipe, Words { list: left }, Words { list: right })
   bits.packed_from_digits(left, recipe.word_bits, a)
   bits.packed_from_digits(left, recipe.word_bits, b)
 }
@@ -116,16 +102,12 @@ proof fn spans_zero(table: [Row]) {
 
   blank = Row { state: 0, record: 0 }
   sweep_is_linear(table, blank, blank, blank, table.size)
-  unfold spans(table, 0)
 }
 
 proof fn spans_sum(table: [Row], a: Int, b: Int) {
   require spans(table, a), spans(table, b)
   claim spans(table, xor(a, b))
 
-  unfold spans(table, a)
-  unfold spans(table, b)
-  unfold spans(table, xor(a, b))
   bits.xor_fits(a, b, table.size)
   sweep_is_linear(
     table,
@@ -142,7 +124,6 @@ proof fn spans_row(table: [Row], at: Int) {
 
   row = Row { state: table[at].state, record: 0 }
   spans_zero(table)
-  unfold spans(table, row.state)
   if row.state != 0 {
     chains.sweep_skips(table, row, 0, at)
     chains.sweep_clears(table, row, at)
@@ -215,7 +196,6 @@ proof fn keeps_source(recipe: ShiftRecipe, table: [Row], larger: [Row], state: I
   claim has_source(recipe, larger, state)
 
   from = source_of(recipe, table, state)
-  unfold spans(table, from)
   spans_what_sweep_adds(table, larger, Row { state: from, record: 0 }, table.size)
   source_is_found(recipe, larger, from, pow2(larger.size))
 }
@@ -310,7 +290,6 @@ pub proof fn starts_with_constant(recipe: ShiftRecipe, table: [Row]) {
   claim keeps_constant(recipe, table, 1)
 
   zero_has_source(recipe, table)
-  unfold keeps_constant(recipe, table, 1)
 }
 
 proof fn record_is_ignored(table: [Row], row: Row) {
@@ -337,7 +316,6 @@ proof fn new_state_is_unspanned(table: [Row], head: Row, from: Int) {
 
   chains.sweep_keeps(table, head, from, table.size)
   record_is_ignored(table, head)
-  unfold spans(table, head.state)
 }
 
 pub proof fn chain_starts(recipe: ShiftRecipe, table: [Row], head: Row, start: Int) {
@@ -347,9 +325,6 @@ pub proof fn chain_starts(recipe: ShiftRecipe, table: [Row], head: Row, start: I
   require 0 <= start < table.size, table[start].state == 0, head.state == pow2(start)
   claim will_keep_constant(recipe, table, table, head.state, head)
 
-  unfold keeps_constant(recipe, table, head.record)
-  unfold will_keep_constant(recipe, table, table, head.state, head)
-  zero_has_source(recipe, table)
   pow2_grows(start + 1, table.size)
   factors.twos_of_power(start, table.size)
   new_state_is_unspanned(table, head, 0)
@@ -373,8 +348,6 @@ pub proof fn chain_grows(
 
   claim will_keep_constant(recipe, table, grown, first, head.next(recipe))
 
-  unfold will_keep_constant(recipe, earlier, table, first, head)
-  unfold will_keep_constant(recipe, table, grown, first, head.next(recipe))
   if not recipe.is_one_to_one() { return }
 
   // The old rows keep their sources, and the new one is a sum of those and the head.
@@ -385,7 +358,6 @@ pub proof fn chain_grows(
   what_sweep_adds_has_source(recipe, table, table, first, head, bit)
   sum_has_source(recipe, table, offset(head, first), xor(offset(head, first), offset(row, first)))
   bits.xor_cancels(offset(head, first), offset(row, first))
-  prove have_sources(recipe, table, grown, first)
 
   // The next head's only source is this one, which takes the new row to make.
   next = advance(recipe, head.state)
@@ -410,14 +382,12 @@ pub proof fn chain_ends(recipe: ShiftRecipe, earlier: [Row], table: [Row], first
 
   claim keeps_constant(recipe, settled, last.record)
 
-  unfold will_keep_constant(recipe, earlier, table, first, head)
   unfold keeps_constant(recipe, settled, last.record)
   if not recipe.is_one_to_one() { return }
 
   record_is_ignored(table, head)
   unfold spans(table, head.state)
   what_sweep_adds_has_source(recipe, earlier, table, first, head, table.size)
-  prove last.record % 2 == 1
 
   // So the chain's first state has a source, and then so has every row.
   keeps_source(recipe, earlier, table, xor(head.state, first))
@@ -425,7 +395,6 @@ pub proof fn chain_ends(recipe: ShiftRecipe, earlier: [Row], table: [Row], first
   bits.xor_cancels(head.state, first)
   prove every at in 0..table.size { has_source(recipe, settled, table[at].state) } by {
     keeps_source(recipe, earlier, table, offset(table[at], first))
-    sum_has_source(recipe, table, offset(table[at], first), first)
     bits.xor_cancels(table[at].state, first)
     keeps_source(recipe, table, settled, table[at].state)
   }

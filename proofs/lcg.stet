@@ -41,9 +41,6 @@ proof fn first_leaps<W: Word>(step: Leap<W>, bits: Int) {
   spec still = Leap { multiplier: W.from_u64(1), increment: W.from_u64(0) }
   claim still.takes(step.recurrence(bits), 0)
   claim step.takes(step.recurrence(bits), 1)
-
-  unfold still.takes(step.recurrence(bits), 0)
-  unfold step.takes(step.recurrence(bits), 1)
 }
 
 // Wrapping at the word's full width leaves the generator's bits right.
@@ -52,14 +49,6 @@ proof fn low_bits_survive(number: Int, bits: Int, width: Int) {
   claim number % pow2(width) % pow2(bits) == number % pow2(bits)
 
   pow2_of_sum(bits, width - bits)
-  (low, high) = (number % pow2(width), number / pow2(width))
-  multiply_both_sides(pow2(width), pow2(bits) * pow2(width - bits), high)
-  division_is_unique(
-    number,
-    pow2(bits),
-    high * pow2(width - bits) + low / pow2(bits),
-    low % pow2(bits),
-  )
 }
 
 proof fn leap_lands<W: Word>(rule: Recurrence, leap: Leap<W>, steps: Int, state: W) {
@@ -68,12 +57,9 @@ proof fn leap_lands<W: Word>(rule: Recurrence, leap: Leap<W>, steps: Int, state:
 
   (start, multiplier, increment) =
     (state.number(), leap.multiplier.number(), leap.increment.number())
-  unfold leap.takes(rule, steps)
   low_bits_survive(start * multiplier + increment, rule.bits, W.width)
   cycles.remainders_multiply_add(start, multiplier, increment, pow2(rule.bits))
   cycles.steps_add(rule, start, 0, steps)
-  prove (rule.after(start, 0) * multiplier + increment) % pow2(rule.bits)
-    == rule.after(rule.after(start, 0), steps)
 }
 
 proof fn leaps_add<W: Word>(rule: Recurrence, first: Leap<W>, m: Int, second: Leap<W>, n: Int) {
@@ -89,16 +75,11 @@ proof fn leaps_add<W: Word>(rule: Recurrence, first: Leap<W>, m: Int, second: Le
   low_bits_survive(b * c + d, rule.bits, W.width)
   prove e % modulus == a * c % modulus and f % modulus == (b * c + d) % modulus
 
-  unfold first.takes(rule, m)
-  unfold second.takes(rule, n)
-  unfold both.takes(rule, m + n)
   prove every state in 0..modulus { (state * e + f) % modulus == rule.after(state, m + n) } by {
     cycles.remainders_multiply_add(state, e, f, modulus)
     cycles.remainders_multiply_add(state, a * c, b * c + d, modulus)
     cycles.remainders_multiply_add(state * a + b, c, d, modulus)
     cycles.steps_add(rule, state, m, n)
-    prove (state * a + b) % modulus == rule.after(state, m)
-    prove (rule.after(state, m) * c + d) % modulus == rule.after(state, m + n)
   }
 }
 
@@ -131,7 +112,6 @@ proof fn lowest_bit_of_limb(limb: u64, at: Int) {
   pow2_of_sum(64 * at, bit)
   big.limb_place_value(at)
   powers_of_two_agree(64 * at)
-  multiply_both_sides(limb, masks.clear_first_set_bit(limb) + pow2(bit), pow2(64 * at))
 }
 
 proof fn powers_of_two_agree(power: Int) { claim big.power(2, power) == pow2(power) }
@@ -167,15 +147,11 @@ proof fn travels_on<W: Word>(
     cycles.long_leaps_agree(rule, here, max(power, rule.bits))
     cycles.steps_add(rule, there, 0, long)
     cycles.steps_add(rule, here, pow2(rule.bits) - short, long)
-    prove rule.after(there, long) == rule.after(here, 0)
     cycles.steps_add(rule, there, long, taken)
     cycles.steps_add(rule, here, 0, taken)
   } else {
     leap_lands(rule, leap, short, reached)
-    if power > rule.bits {
-      cycles.long_leaps_agree(rule, here, rule.bits)
-      cycles.long_leaps_agree(rule, here, power)
-    }
+    if power > rule.bits { cycles.long_leaps_agree(rule, here, rule.bits) }
 
     cycles.steps_add(rule, here, 0, long)
     cycles.steps_add(rule, start, taken, long)

@@ -16,7 +16,6 @@ proof fn limb_is_digit(number: Int, at: Int) {
   decreases at
   claim limb_at(number, at) == digit(number, 64, at)
 
-  pow2_is_shift(64)
   if at > 0 { limb_is_digit(number / (1 << 64), at - 1) }
 }
 
@@ -24,7 +23,6 @@ proof fn value_is_packed(limbs: [u64]) {
   decreases limbs.size
   claim limbs_value(limbs) == packed(limbs, 64), bits.are_digits(limbs, 64)
 
-  pow2_is_shift(64)
   if limbs.size > 0 { value_is_packed(limbs[1..]) }
 }
 
@@ -32,11 +30,8 @@ pub proof fn limbs_of_value(limbs: [u64]) {
   claim limbs_value(limbs) < pow2(64 * limbs.size)
   claim every at in 0..limbs.size { limbs[at] == limb_at(limbs_value(limbs), at) } by {
     value_is_packed(limbs)
-    limb_is_digit(limbs_value(limbs), at)
-    bits.digit_of_packed(limbs, 64, at)
   }
 
-  value_is_packed(limbs)
   bits.packed_fits(limbs, 64)
 }
 
@@ -46,7 +41,6 @@ pub proof fn value_from_limbs(limbs: [u64], number: Int, size: Int) {
   claim limbs_value(limbs) == number
 
   value_is_packed(limbs)
-  pow2_grows(size, 64 * limbs.size)
   prove every at in 0..limbs.size { limbs[at] == digit(number, 64, at) } by {
     limb_is_digit(number, at)
   }
@@ -59,8 +53,6 @@ pub proof fn limb_of_xor(a: Int, b: Int, at: Int) {
   claim limb_at(xor(a, b), at) == limb_at(a, at) ^ limb_at(b, at)
 
   limb_is_digit(a, at)
-  limb_is_digit(b, at)
-  limb_is_digit(xor(a, b), at)
   bits.digit_of_xor(a, b, 64, at)
 }
 
@@ -71,8 +63,6 @@ pub proof fn value_of_xor(limbs: [u64], other: [u64], sum: [u64]) {
   claim limbs_value(sum) == xor(limbs_value(limbs), limbs_value(other))
 
   value_is_packed(limbs)
-  value_is_packed(other)
-  value_is_packed(sum)
   bits.packed_of_xor(limbs, other, sum, 64)
 }
 
@@ -83,7 +73,6 @@ pub proof fn limb_is_above(number: Int, at: Int) {
 
   if at > 0 {
     limb_is_above(number / (1 << 64), at - 1)
-    pow2_is_shift(64)
     bits.above_is_quotient(number, 64)
     bits.above_adds(number, 64, 64 * (at - 1))
   }
@@ -94,11 +83,7 @@ proof fn bit_ignores_multiple(low: Int, high: Int, count: Int, bit: Int) {
   decreases bit
   claim is_set(low + pow2(count) * high, bit) == is_set(low, bit)
 
-  multiply_both_sides(pow2(count), 2 * pow2(count - 1), high)
-  if bit > 0 {
-    prove (low + pow2(count) * high) / 2 == low / 2 + pow2(count - 1) * high
-    bit_ignores_multiple(low / 2, high, count - 1, bit - 1)
-  }
+  if bit > 0 { bit_ignores_multiple(low / 2, high, count - 1, bit - 1) }
 }
 
 pub proof fn bit_of_limb(number: Int, at: Int, bit: Int) {
@@ -108,16 +93,7 @@ pub proof fn bit_of_limb(number: Int, at: Int, bit: Int) {
   limb_is_above(number, at)
   bits.bits_of_word(limb_at(number, at), bit)
   bits.above_adds(number, 64 * at, bit)
-  pow2_is_shift(64)
   bit_ignores_multiple(limb_at(number, at), above(number, 64 * at) / (1 << 64), 64, bit)
-}
-
-pub proof fn words_with_same_bits(a: u64, b: u64) {
-  require every bit in 0..64 { ((a >> bit) & 1 == 1) == ((b >> bit) & 1 == 1) }
-  claim a == b
-
-  bit = (a ^ b).trailing_zeros()
-  if a != b { prove (a >> bit) & 1 != (b >> bit) & 1 by bits }
 }
 
 pub proof fn limb_of_power(power: Int, at: Int) {
@@ -125,7 +101,6 @@ pub proof fn limb_of_power(power: Int, at: Int) {
   decreases at
   claim limb_at(pow2(power), at) == if at == power / 64 { u64(1) << (power % 64) } else { 0 }
 
-  pow2_is_shift(64)
   if power >= 64 {
     pow2_of_sum(64, power - 64)
     if at > 0 { limb_of_power(power - 64, at - 1) }
@@ -141,12 +116,7 @@ pub proof fn limb_of_double(number: Int, carry: u64, at: Int) {
     == (limb_at(number, at) <<% 1) | if at == 0 { carry } else { limb_at(number, at - 1) >> 63 }
 
   low = limb_at(number, 0)
-  if at > 0 {
-    prove (2 * number + carry) / (1 << 64) == 2 * (number / (1 << 64)) + (low >> 63)
-    limb_of_double(number / (1 << 64), low >> 63, at - 1)
-  } else {
-    prove (low <<% 1) | carry == (2 * low + carry) % (1 << 64) by bits
-  }
+  if at > 0 { limb_of_double(number / (1 << 64), low >> 63, at - 1) }
 }
 
 pub proof fn limb_of_half(number: Int, at: Int) {
@@ -155,12 +125,10 @@ pub proof fn limb_of_half(number: Int, at: Int) {
   claim limb_at(number / 2, at) == (limb_at(number, at) >> 1) | (limb_at(number, at + 1) <<% 63)
 
   if at > 0 {
-    prove number / 2 / (1 << 64) == number / (1 << 64) / 2
     limb_of_half(number / (1 << 64), at - 1)
   } else {
     (low, next) = (limb_at(number, 0), limb_at(number, 1))
     high = number / (1 << 64)
-    prove next == high % (1 << 64) and next % 2 == high % 2
     prove (low >> 1) | (next <<% 63) == low / 2 + next % 2 * (1 << 63) by bits
     division_is_unique(number / 2, 1 << 64, high / 2, low / 2 + next % 2 * (1 << 63))
   }

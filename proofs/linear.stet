@@ -83,7 +83,6 @@ pub proof fn advance_of_packed(recipe: ShiftRecipe, state: [u64]) {
     == packed(recipe.after(state, 1), recipe.word_bits)
 
   unpacks(recipe, state)
-  unfold advance(recipe, packed(state, recipe.word_bits))
 }
 
 pub proof fn advance_fits(recipe: ShiftRecipe, state: Int) {
@@ -91,7 +90,6 @@ pub proof fn advance_fits(recipe: ShiftRecipe, state: Int) {
   claim fits(recipe, advance(recipe, state))
 
   words = digits(state, recipe.word_bits, recipe.words)
-  unfold advance(recipe, state)
   step_keeps_state(recipe, words)
   unpacks(recipe, recipe.after(words, 1))
 }
@@ -123,9 +121,6 @@ pub proof fn advance_is_linear(recipe: ShiftRecipe, a: Int, b: Int) {
   step_keeps_state(recipe, left)
   step_keeps_state(recipe, right)
   bits.packed_of_xor(recipe.after(left, 1), recipe.after(right, 1), recipe.after(sum, 1), width)
-  unfold advance(recipe, a)
-  unfold advance(recipe, b)
-  unfold advance(recipe, xor(a, b))
 }
 
 pub proof fn advance_of_zero(recipe: ShiftRecipe) {
@@ -164,8 +159,6 @@ pub proof fn applied_adds(recipe: ShiftRecipe, p: Int, q: Int, state: Int) {
     (rest_p, rest_q) = (applied(recipe, p / 2, state), applied(recipe, q / 2, state))
     (last_p, last_q) = (if p % 2 == 1 { state } else { 0 }, if q % 2 == 1 { state } else { 0 })
     applied_adds(recipe, p / 2, q / 2, state)
-    bits.xor_halves(p, q)
-    applied_splits(recipe, xor(p, q), state)
     advance_is_linear(recipe, rest_p, rest_q)
     prove xor(last_p, last_q) == if xor(p, q) % 2 == 1 { state } else { 0 }
     bits.xor_regroups(advance(recipe, rest_p), advance(recipe, rest_q), last_p, last_q)

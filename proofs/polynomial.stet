@@ -122,7 +122,6 @@ proof fn finishes_over_x(divisor: Divisor, remainder: Int, constant: u64, halved
     == divisor.over_x(remainder)
 
   half = evened(divisor, remainder) / 2
-  unfold divisor.over_x(remainder)
   bits.xor_fits(remainder, divisor.lower_terms, divisor.degree)
   limbwise.value_from_limbs(halved, half, highest)
   if constant == 1 {
@@ -130,8 +129,6 @@ proof fn finishes_over_x(divisor: Divisor, remainder: Int, constant: u64, halved
     bit_of_limbs(halved, highest)
     setting_is_flipping(halved[at], bit)
     flips_bit(halved, highest)
-  } else {
-    prove halved.with_item_at(at, halved[at] | (constant << bit)) == halved
   }
 }
 
@@ -199,27 +196,6 @@ proof fn choice_grows(divisor: Divisor, first: Int, terms: Int, choice: Int, at:
   require 0 <= terms < 4, 0 <= choice < 1 << terms
   claim choice_limb(divisor, first, (1 << terms) + choice, at)
     == choice_limb(divisor, first, choice, at) ^ limb_at(divisor.x_to_the(2 * (first + terms)), at)
-
-  unfold choice_limb(divisor, first, (1 << terms) + choice, at)
-  unfold choice_limb(divisor, first, choice, at)
-  cases terms
-}
-
-proof fn blank_table(table: SquareTable, divisor: Divisor, half: Int, block: Int, end: Int) {
-  require table == [[[0; 4]; 16]; 8], end <= 32 * half
-  claim is_table(table, divisor, half, block, end)
-
-  unfold is_table(table, divisor, half, block, end)
-  prove every group in 0..8 {
-    has_choices(table[group], divisor, 32 * half + 4 * group, block, 0)
-  } by {
-    unfold has_choices(table[group], divisor, 32 * half + 4 * group, block, 0)
-    prove every lane in 0..4 {
-      choice_limb(divisor, 32 * half + 4 * group, 0, 4 * block + lane) == 0
-    } by {
-      unfold choice_limb(divisor, 32 * half + 4 * group, 0, 4 * block + lane)
-    }
-  }
 }
 
 // A term belongs to just one group of one table in each block.
@@ -243,9 +219,6 @@ proof fn table_takes_term(
   }
 
   claim is_table(next, divisor, half, block, term + 1)
-
-  unfold is_table(table, divisor, half, block, term)
-  unfold is_table(next, divisor, half, block, term + 1)
 }
 
 proof fn blank_tables(tables: [SquareTable], divisor: Divisor) {
@@ -253,19 +226,6 @@ proof fn blank_tables(tables: [SquareTable], divisor: Divisor) {
 
   spec low_halves = divisor.degree / 64
   claim are_tables(tables, divisor, 32 * low_halves, 0)
-
-  high_halves = divisor.padded_degree() / 32 - low_halves
-  prove every at in 0..tables.size {
-    is_table(tables[at], divisor, low_halves + at % high_halves, at / high_halves, 32 * low_halves)
-  } by {
-    blank_table(
-      tables[at],
-      divisor,
-      low_halves + at % high_halves,
-      at / high_halves,
-      32 * low_halves,
-    )
-  }
 }
 
 spec fn adds_term(choices: [Block; 16], next: [Block; 16], term: Int, square: [u64]) -> Bool {
@@ -295,9 +255,6 @@ proof fn choices_take_term(
 
   claim has_choices(next, divisor, first, block, terms + 1)
 
-  pow2_is_shift(terms)
-  unfold has_choices(choices, divisor, first, block, terms)
-  unfold has_choices(next, divisor, first, block, terms + 1)
   prove every choice in 0..2 * (1 << terms) {
     every lane in 0..4 {
       next[choice][lane] == choice_limb(divisor, first, choice, 4 * block + lane)
@@ -305,11 +262,7 @@ proof fn choices_take_term(
   } by {
     earlier = choice - (1 << terms)
     if earlier >= 0 {
-      prove next[(1 << terms) + earlier][lane] == choices[earlier][lane] ^ square[lane]
-      prove choices[earlier][lane] == choice_limb(divisor, first, earlier, 4 * block + lane)
       choice_grows(divisor, first, terms, earlier, 4 * block + lane)
-    } else {
-      prove next[choice] == choices[choice]
     }
   }
 }
@@ -347,12 +300,8 @@ proof fn tables_take_term(
 
   claim are_tables(next, divisor, term, block + 1)
 
-  index_splits(block, term / 32 - low_halves, high_halves)
   limbwise.limbs_of_value(square)
   prove is_table(tables[changed], divisor, term / 32, block, term)
-  prove has_choices(tables[changed][group], divisor, term - term % 4, block, term % 4) by {
-    unfold is_table(tables[changed], divisor, term / 32, block, term)
-  }
 
   choices_take_term(
     tables[changed][group],
@@ -368,21 +317,7 @@ proof fn tables_take_term(
       is_table(next[at], divisor, low_halves + at % high_halves, block, term + 1)
     }
   } by {
-    multiply_both_sides(at / high_halves, block, high_halves)
-    prove (at == changed) == (low_halves + at % high_halves == term / 32)
     table_takes_term(tables[at], next[at], divisor, low_halves + at % high_halves, block, term)
-  }
-}
-
-proof fn every_block_is_ahead(tables: [SquareTable], divisor: Divisor, term: Int, blocks: Int) {
-  spec high_halves = divisor.padded_degree() / 32 - divisor.degree / 64
-
-  require tables.size == blocks * high_halves, are_tables(tables, divisor, term, blocks)
-
-  claim are_tables(tables, divisor, term + 1, 0)
-
-  prove every at in 0..tables.size { 0 <= at / high_halves < blocks } by {
-    quotient_bound(at, high_halves, blocks)
   }
 }
 
@@ -415,18 +350,6 @@ spec fn is_sum(sum: Block, divisor: Divisor, remainder: Int, end: Int, block: In
   }
 }
 
-proof fn starts_sum(divisor: Divisor, remainder: Int, block: Int) {
-  require remainder >= 0
-
-  spec first = divisor.degree / 64 * 32
-  claim is_sum([0; 4], divisor, remainder, first, block)
-
-  unfold is_sum([0; 4], divisor, remainder, first, block)
-  prove every lane in 0..4 { high_limb(divisor, remainder, first, 4 * block + lane) == 0 } by {
-    unfold high_limb(divisor, remainder, first, 4 * block + lane)
-  }
-}
-
 proof fn sum_grows(
   sum: Block,
   next: Block,
@@ -450,8 +373,6 @@ proof fn sum_grows(
 
   claim is_sum(next, divisor, remainder, first + 4, block)
 
-  unfold is_sum(sum, divisor, remainder, first, block)
-  unfold is_sum(next, divisor, remainder, first + 4, block)
   prove every lane in 0..4 {
     next[lane] == high_limb(divisor, remainder, first + 4, 4 * block + lane)
   } by {
@@ -479,24 +400,7 @@ proof fn half_of_limbs(limbs: [u64], at: Int) {
     ((coefficients >> bit) & 1 == 1) == is_set(limbs_value(limbs), 32 * at + bit)
   } by {
     bit_of_limbs(limbs, 32 * at + bit)
-    bit_of_half(limbs[at / 2], at % 2, bit)
-    prove (32 * at + bit) / 64 == at / 2 and (32 * at + bit) % 64 == 32 * (at % 2) + bit
   }
-}
-
-proof fn bit_of_half(word: u64, half: Int, bit: Int) {
-  require 0 <= half < 2, 0 <= bit < 32
-  claim (u32.wrap(word >> (32 * half)) >> bit) & 1 == (word >> (32 * half + bit)) & 1 by bits
-}
-
-proof fn bits_of_choice(coefficients: u32, group: Int) {
-  require 0 <= group < 8
-
-  spec choice = (coefficients >> (4 * group)) & 15
-  claim choice % 2 == (coefficients >> (4 * group)) & 1
-    and choice / 2 % 2 == (coefficients >> (4 * group + 1)) & 1
-    and choice / 4 % 2 == (coefficients >> (4 * group + 2)) & 1
-    and choice / 8 % 2 == (coefficients >> (4 * group + 3)) & 1 by bits
 }
 
 proof fn table_adds_group(
@@ -522,13 +426,7 @@ proof fn table_adds_group(
   claim high_limb(divisor, remainder, first + 4, at)
     == high_limb(divisor, remainder, first, at) ^ table[group][choice][lane]
 
-  unfold is_table(table, divisor, half, block, divisor.padded_degree())
   prove has_choices(table[group], divisor, first, block, 4)
-  unfold has_choices(table[group], divisor, first, block, 4)
-  prove pow2(4) == 16
-  prove table[group][choice][lane] == choice_limb(divisor, first, choice, at)
-  unfold is_half(coefficients, remainder, half)
-  bits_of_choice(coefficients, group)
   choice_adds_group(divisor, remainder, first, choice, at)
 }
 
@@ -541,9 +439,6 @@ proof fn choice_adds_group(divisor: Divisor, remainder: Int, first: Int, choice:
   claim high_limb(divisor, remainder, first + 4, at)
     == high_limb(divisor, remainder, first, at) ^ choice_limb(divisor, first, choice, at)
 
-  unfold high_limb(divisor, remainder, first + 4, at)
-  unfold high_limb(divisor, remainder, first, at)
-  unfold choice_limb(divisor, first, choice, at)
   square_grows(divisor, remainder, first, at)
   square_grows(divisor, remainder, first + 1, at)
   square_grows(divisor, remainder, first + 2, at)
@@ -599,9 +494,5 @@ proof fn completes_limb(divisor: Divisor, remainder: Int, coefficients: u32, at:
     limbwise.bit_of_limb(divisor.square(remainder, terms), at, bit)
     bit_of_low_square(divisor, remainder, terms, 64 * at + bit)
     bit_of_spread(coefficients, bit)
-    prove (64 * at + bit) / 2 == 32 * at + bit / 2
   }
-
-  limbwise.words_with_same_bits(low, spread(coefficients))
-  unfold high_limb(divisor, remainder, divisor.padded_degree(), at)
 }

@@ -25,7 +25,6 @@ proof fn one_term(recipe: ShiftRecipe, power: Int, state: Int) {
   claim applied(recipe, pow2(power), state) == stepped(recipe, state, power)
 
   linear.advance_of_zero(recipe)
-  linear.applied_splits(recipe, pow2(power), state)
   if power > 0 { one_term(recipe, power - 1, state) }
 }
 
@@ -47,9 +46,7 @@ proof fn lower_terms_match_top(recipe: ShiftRecipe, divisor: Divisor, state: Int
     == advance(recipe, applied(recipe, pow2(divisor.degree - 1), state))
 
   unfold annihilates(recipe, xor(divisor.lower_terms, pow2(divisor.degree)))
-  prove applied(recipe, xor(divisor.lower_terms, pow2(divisor.degree)), state) == 0
   linear.applied_adds(recipe, divisor.lower_terms, pow2(divisor.degree), state)
-  linear.applied_splits(recipe, pow2(divisor.degree), state)
 }
 
 proof fn times_x_steps(recipe: ShiftRecipe, divisor: Divisor, remainder: Int, state: Int) {
@@ -58,7 +55,6 @@ proof fn times_x_steps(recipe: ShiftRecipe, divisor: Divisor, remainder: Int, st
     == advance(recipe, applied(recipe, remainder, state))
 
   top = pow2(divisor.degree - 1)
-  unfold divisor.times_x(remainder)
   if is_set(remainder, divisor.degree - 1) {
     (whole, of_top) = (applied(recipe, remainder, state), applied(recipe, top, state))
     lower_terms_match_top(recipe, divisor, state)
@@ -67,8 +63,6 @@ proof fn times_x_steps(recipe: ShiftRecipe, divisor: Divisor, remainder: Int, st
     linear.applied_adds(recipe, remainder, top, state)
     linear.advance_is_linear(recipe, whole, of_top)
     bits.xor_cancels(advance(recipe, whole), advance(recipe, of_top))
-  } else {
-    linear.applied_splits(recipe, 2 * remainder, state)
   }
 }
 
@@ -81,7 +75,6 @@ pub proof fn over_x_steps_back(recipe: ShiftRecipe, divisor: Divisor, remainder:
     == applied(recipe, remainder, state)
 
   (top, even) = (pow2(divisor.degree - 1), xor(remainder, divisor.lower_terms))
-  unfold divisor.over_x(remainder)
   if remainder % 2 == 1 {
     lower_terms_match_top(recipe, divisor, state)
     linear.applied_adds(recipe, even / 2, top, state)
@@ -89,8 +82,6 @@ pub proof fn over_x_steps_back(recipe: ShiftRecipe, divisor: Divisor, remainder:
     linear.applied_splits(recipe, even, state)
     linear.applied_adds(recipe, remainder, divisor.lower_terms, state)
     bits.xor_cancels(applied(recipe, remainder, state), applied(recipe, divisor.lower_terms, state))
-  } else {
-    linear.applied_splits(recipe, remainder, state)
   }
 }
 
@@ -99,9 +90,7 @@ proof fn x_to_the_steps(recipe: ShiftRecipe, divisor: Divisor, exponent: Int, st
   decreases exponent
   claim applied(recipe, divisor.x_to_the(exponent), state) == stepped(recipe, state, exponent)
 
-  if exponent == 0 {
-    one_term(recipe, 0, state)
-  } else {
+  if exponent > 0 {
     x_to_the_steps(recipe, divisor, exponent - 1, state)
     times_x_steps(recipe, divisor, divisor.x_to_the(exponent - 1), state)
   }
@@ -127,7 +116,6 @@ proof fn one_more_term_twice(recipe: ShiftRecipe, lower: Int, term: Int, state: 
   linear.applied_adds(recipe, lower, pow2(term), a)
   linear.applied_adds(recipe, lower, pow2(term), b)
   linear.applied_is_linear(recipe, whole, a, b)
-  prove applied(recipe, whole, xor(a, b)) == xor(xor(twice, cross), xor(cross, far))
   bits.xor_associates(twice, cross, xor(cross, far))
   bits.xor_cancels(cross, far)
 }
@@ -178,7 +166,6 @@ proof fn power_applies_twice(
   pow2_grows(divisor.degree, terms)
   bits.above_is_quotient(power, terms)
   bits.below_and_above(power, terms)
-  prove below(power, terms) == power
   square_applies_twice(recipe, divisor, power, terms, state)
 }
 
@@ -187,10 +174,7 @@ proof fn power_steps_forward(recipe: ShiftRecipe, divisor: Divisor, exponent: In
   decreases exponent
   claim applied(recipe, divisor.power(false, exponent), state) == stepped(recipe, state, exponent)
 
-  if exponent == 0 {
-    one_term(recipe, 0, state)
-    return
-  }
+  if exponent == 0 { return }
 
   (half, root) = (exponent / 2, divisor.power(false, exponent / 2))
   linear.applied_fits(recipe, root, state)
@@ -209,10 +193,7 @@ proof fn power_steps_back(recipe: ShiftRecipe, divisor: Divisor, exponent: Int, 
   decreases exponent
   claim stepped(recipe, applied(recipe, divisor.power(true, exponent), state), exponent) == state
 
-  if exponent == 0 {
-    one_term(recipe, 0, state)
-    return
-  }
+  if exponent == 0 { return }
 
   (half, root) = (exponent / 2, divisor.power(true, exponent / 2))
   square = divisor.square(root, divisor.padded_degree())
@@ -221,11 +202,9 @@ proof fn power_steps_back(recipe: ShiftRecipe, divisor: Divisor, exponent: Int, 
   power_steps_back(recipe, divisor, half, applied(recipe, root, state))
   power_applies_twice(recipe, divisor, true, half, state)
   stepped_adds(recipe, applied(recipe, square, state), half, half)
-  prove stepped(recipe, applied(recipe, square, state), 2 * half) == state
   if exponent % 2 == 1 {
     earlier = applied(recipe, divisor.over_x(square), state)
     over_x_steps_back(recipe, divisor, square, state)
-    prove stepped(recipe, earlier, 1) == applied(recipe, square, state)
     stepped_adds(recipe, earlier, 1, 2 * half)
   }
 }
@@ -269,7 +248,6 @@ pub proof fn power_lands(
   if is_backward {
     power_steps_back(recipe, divisor, count, from)
     stepped_is_after(recipe, end, count)
-    linear.unpacks(recipe, recipe.after(end, count))
   } else {
     power_steps_forward(recipe, divisor, count, from)
     stepped_is_after(recipe, start, count)

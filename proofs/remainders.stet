@@ -80,8 +80,6 @@ pub proof fn shifts_fit(divisor: Divisor, remainder: Int) {
   claim divisor.over_x(remainder) < pow2(divisor.degree)
 
   highest = divisor.degree - 1
-  unfold divisor.times_x(remainder)
-  unfold divisor.over_x(remainder)
   top_term(divisor, remainder)
   if is_set(remainder, highest) {
     bits.xor_fits(2 * xor(remainder, pow2(highest)), divisor.lower_terms, divisor.degree)
@@ -135,7 +133,6 @@ pub proof fn low_power_is_unreduced(divisor: Divisor, exponent: Int) {
   if exponent > 0 {
     low_power_is_unreduced(divisor, exponent - 1)
     bits.bit_of_power(exponent - 1, divisor.degree - 1)
-    unfold divisor.times_x(pow2(exponent - 1))
   }
 }
 
@@ -144,6 +141,5 @@ pub proof fn square_of_one(divisor: Divisor, terms: Int) {
   decreases terms
   claim divisor.square(1, terms) == 1
 
-  bits.bit_of_power(0, terms - 1)
   if terms > 1 { square_of_one(divisor, terms - 1) }
 }

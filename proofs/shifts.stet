@@ -16,11 +16,9 @@ proof fn masks_compute(instruction: Instruction, term: Term, word_bits: WordBits
 
   claim instruction.computes(term, word_bits)
 
-  unfold instruction.computes(term, word_bits)
   prove every word: u64 {
     if word <= ones { instruction.value(word) == value_of(term, word, word_bits) }
   } by {
-    unfold value_of(term, word, word_bits)
     mask_keeps(word, 0, word_bits)
     mask_keeps(word, instruction.right, word_bits)
   }
@@ -48,8 +46,6 @@ proof fn instruction_runs(
   claim (target & instruction.target_mask) ^ instruction.value(source)
     == if operation is :set(_, _) { value } else { target ^ value }
 
-  unfold instruction.computes(term_of(operation), word_bits)
   steps.narrow_means_no_high_bits(source, word_bits)
-  steps.narrow_means_no_high_bits(target, word_bits)
   mask_keeps(target, 0, word_bits)
 }

@@ -30,7 +30,6 @@ pub proof fn narrow_means_no_high_bits(word: u64, word_bits: Int) {
   claim (word < pow2(word_bits)) == (word.bit_width() <= word_bits)
 
   pow2_is_shift(word_bits)
-  cases word_bits
 }
 
 pub proof fn xor_is_narrow(a: u64, b: u64, word_bits: Int) {
@@ -40,7 +39,6 @@ pub proof fn xor_is_narrow(a: u64, b: u64, word_bits: Int) {
   narrow_means_no_high_bits(a, word_bits)
   narrow_means_no_high_bits(b, word_bits)
   narrow_means_no_high_bits(a ^ b, word_bits)
-  prove a ^ b <= u64.max_value() >> (64 - word_bits) by bits
 }
 
 // The two parts of a rotation have no bit in common.
@@ -54,7 +52,6 @@ proof fn rotation_is_xor(word: u64, shift: Int, word_bits: Int) {
   pow2_of_sum(shift, word_bits - shift)
   pow2_is_shift(shift)
   pow2_is_shift(word_bits - shift)
-  quotient_bound(word, pow2(word_bits - shift), pow2(shift))
   fills_gap(word, u64.max_value() >> (64 - word_bits), low, shift)
 }
 
@@ -63,15 +60,12 @@ proof fn fills_gap(word: u64, mask: u64, low: u64, shift: Int) {
   claim ((word <<% shift) & mask) | low == ((word <<% shift) & mask) ^ low
 
   prove (word <<% shift) & ((u64(1) << shift) - 1) == 0 by bits
-  prove low & ((u64(1) << shift) - 1) == low by bits
 }
 
 proof fn shifts_are_linear(a: u64, b: u64, mask: u64, shift: Int) {
   require 0 <= shift < 64
   claim (a ^ b) >> shift == (a >> shift) ^ (b >> shift)
   claim ((a ^ b) <<% shift) & mask == ((a <<% shift) & mask) ^ ((b <<% shift) & mask)
-
-  prove (a ^ b) <<% shift == (a <<% shift) ^ (b <<% shift) by bits
 }
 
 proof fn term_is_linear(term: Term, a: u64, b: u64, word_bits: Int) {
@@ -79,11 +73,6 @@ proof fn term_is_linear(term: Term, a: u64, b: u64, word_bits: Int) {
   claim value_of(term, a ^ b, word_bits)
     == value_of(term, a, word_bits) ^ value_of(term, b, word_bits)
 
-  unfold value_of(term, a, word_bits)
-  unfold value_of(term, b, word_bits)
-  unfold value_of(term, a ^ b, word_bits)
-  narrow_means_no_high_bits(a, word_bits)
-  narrow_means_no_high_bits(b, word_bits)
   shift = shift_of(term)
   ones = u64.max_value() >> (64 - word_bits)
   shifts_are_linear(a, b, ones, shift)
@@ -102,9 +91,6 @@ proof fn term_is_narrow(term: Term, word: u64, word_bits: Int) {
   require 0 <= shift_of(term) < word_bits <= 64, word < pow2(word_bits)
   claim value_of(term, word, word_bits) < pow2(word_bits)
 
-  unfold value_of(term, word, word_bits)
-  narrow_means_no_high_bits(word, word_bits)
-  narrow_means_no_high_bits(value_of(term, word, word_bits), word_bits)
   shift = shift_of(term)
   ones = u64.max_value() >> (64 - word_bits)
   if shift > 0 {

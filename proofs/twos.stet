@@ -31,10 +31,7 @@ pub proof fn twos_of_sum(a: Int, b: Int, most: Int) {
   claim if twos(a, most) != twos(b, most) { twos(a + b, most) == min(twos(a, most), twos(b, most)) }
   claim if twos(a, most) == twos(b, most) < most { twos(a + b, most) > twos(a, most) }
 
-  if most > 0 and a % 2 == 0 and b % 2 == 0 {
-    twos_of_sum(a / 2, b / 2, most - 1)
-    prove (a + b) / 2 == a / 2 + b / 2
-  }
+  if most > 0 and a % 2 == 0 and b % 2 == 0 { twos_of_sum(a / 2, b / 2, most - 1) }
 }
 
 pub proof fn twos_of_product(a: Int, b: Int, most: Int) {
@@ -44,19 +41,10 @@ pub proof fn twos_of_product(a: Int, b: Int, most: Int) {
 
   if most == 0 { return }
   if a % 2 == 0 {
-    multiply_both_sides(a, 2 * (a / 2), b)
-    prove a * b % 2 == 0 and a * b / 2 == a / 2 * b
     twos_of_product(a / 2, b, most - 1)
     twos_of_fewer(b, most - 1, most)
   } else if b % 2 == 0 {
-    multiply_both_sides(b, 2 * (b / 2), a)
-    prove a * b % 2 == 0 and a * b / 2 == a * (b / 2)
     twos_of_product(a, b / 2, most - 1)
-  } else {
-    (i, j) = ((a - 1) / 2, (b - 1) / 2)
-    multiply_both_sides(a, 2 * i + 1, b)
-    multiply_both_sides(b, 2 * j + 1, i)
-    prove a * b == 2 * (2 * i * j + i + j) + 1
   }
 }
 
@@ -71,9 +59,6 @@ pub proof fn twos_of_power(power: Int, most: Int) {
 pub proof fn twos_of_multiple(number: Int, most: Int) {
   require number >= 0, most >= 0
   claim (twos(number, most) == most) == (number % pow2(most) == 0)
-
-  twos_of_remainder(number, most)
-  twos_of_small(number % pow2(most), most)
 }
 
 // Numbers that fit in `bits` bits are equal if they share them all.
@@ -88,17 +73,6 @@ pub proof fn twos_of_small(number: Int, bits: Int) {
 pub proof fn twos_ignores_multiple(number: Int, factor: Int, bits: Int) {
   require bits >= 0
   claim twos(number + factor * pow2(bits), bits) == twos(number, bits)
-
-  twos_of_power(bits, bits)
-  twos_of_product(factor, pow2(bits), bits)
-  twos_of_sum(number, factor * pow2(bits), bits)
-}
-
-pub proof fn twos_of_remainder(number: Int, bits: Int) {
-  require number >= 0, bits >= 0
-  claim twos(number % pow2(bits), bits) == twos(number, bits)
-
-  twos_ignores_multiple(number % pow2(bits), number / pow2(bits), bits)
 }
 
 pub proof fn twos_of_remainders(a: Int, b: Int, bits: Int) {
@@ -106,6 +80,5 @@ pub proof fn twos_of_remainders(a: Int, b: Int, bits: Int) {
   claim twos(a % pow2(bits) - b % pow2(bits), bits) == twos(a - b, bits)
 
   modulus = pow2(bits)
-  prove a - b == a % modulus - b % modulus + (a / modulus - b / modulus) * modulus
   twos_ignores_multiple(a % modulus - b % modulus, a / modulus - b / modulus, bits)
 }

@@ -27,27 +27,14 @@ proof fn masks_limb(limb: u64, mask: u64, high: Int, high_mask: Int, high_kept: 
   )
 
   unfold is_masked(high, high_mask, high_kept, bits - 64)
-  pow2_is_shift(64)
-  number = limb + high * (1 << 64)
   if mask + high_mask * (1 << 64) == pow2(bits) - 1 {
     if bits >= 64 {
       pow2_of_sum(64, bits - 64)
       prove mask == (1 << 64) - 1 and high_mask == pow2(bits - 64) - 1
-      masks_one_limb(limb, mask, 64)
       multiply_both_sides(pow2(bits), pow2(bits - 64) * (1 << 64), high / pow2(bits - 64))
-      division_is_unique(number, pow2(bits), high / pow2(bits - 64), limb + high_kept * (1 << 64))
     } else if bits > 0 {
       pow2_of_sum(bits, 64 - bits)
-      pow2_grows(bits, 64)
-      prove high_mask == 0 and high_kept == 0
       masks_one_limb(limb, mask, bits)
-      multiply_both_sides(pow2(bits) * pow2(64 - bits), 1 << 64, high)
-      division_is_unique(
-        number,
-        pow2(bits),
-        limb / pow2(bits) + high * pow2(64 - bits),
-        limb & mask,
-      )
     }
   }
 }
@@ -77,7 +64,6 @@ proof fn trailing_zeros_are_twos(a: u64, b: u64, most: Int) {
   } else if most > 0 {
     prove (a ^ b).trailing_zeros() == 1 + ((a / 2) ^ (b / 2)).trailing_zeros() by bits
     trailing_zeros_are_twos(a / 2, b / 2, most - 1)
-    prove (a - b) % 2 == 0 and (a - b) / 2 == a / 2 - b / 2
   }
 }
 
@@ -87,15 +73,10 @@ proof fn limbs_differ(a: u64, b: u64, high: Int, width: Int) {
   claim twos(a - b + high * (1 << 64), width)
     == if a != b { (a ^ b).trailing_zeros() } else { 64 + twos(high, width - 64) }
 
-  pow2_is_shift(64)
   twos_of_power(64, width)
   twos_of_product(high, 1 << 64, width)
-  twos_of_fewer(high, width - 64, width)
   twos_of_sum(a - b, high * (1 << 64), width)
-  if a != b {
-    trailing_zeros_are_twos(a, b, width)
-    prove (a ^ b).trailing_zeros() < 64
-  }
+  if a != b { trailing_zeros_are_twos(a, b, width) }
 }
 
 proof fn four_limbs_differ(a: U256, b: U256) {
