@@ -8,7 +8,7 @@
 1. A jump lands on exactly the state that single steps would reach, however far it goes.
 2. A backward jump is refused exactly when the step can't be inverted. Otherwise, stepping forward again returns to where it began.
 3. A distance is the fewest steps from one state to the other, and there is none only if no number of steps gets there.
-4. Two streams are called separate only if they share no state, and an overlap names a state that they do share.
+4. Two streams are called separate only if they share no state, and an overlap names the earliest state of the first that they do share.
 5. A recipe or a state that doesn't fit the generator is refused, and never cut down to fit.
 
 ## Other rules
@@ -16,3 +16,4 @@
 - An empty stream is separate from every other.
 - A shift or a rotation is by at least 0 bits, and by less than a word.
 - A recipe that reads a scratch word before setting it is refused, since a value that's carried between steps belongs in the state.
+- A shift-and-xor recipe is refused if it has more than 2^56 words, counting scratch words. That's its only limit on size.

@@ -80,18 +80,27 @@ Making an Xorshift with n bits of state needs about n²/2 bytes, and time that c
 
 ## What's proved
 
-These hold for every call that returns.
+The claims compare the package with two plain descriptions that take one step at a time: recurrence.stet for an Lcg, and shift_recipe.stet for an Xorshift. They hold for every recipe, state and count, and for each of an Lcg's three sizes of word. The reasoning is in proofs/, and it relies on the claims of Stet's `big` and standard library.
 
-- A multiply-and-add on a 64-, 128- or 256-bit word gives exactly the low bits of the true answer.
-- A congruential jump is refused exactly when the state doesn't fit, or the jump is backward and the multiplier is even. `distance` and `compare_streams` refuse only a state that doesn't fit. Telling which states fit is only tested.
-- A shift-and-xor jump is refused exactly when the state has the wrong number of words or too wide a word, or the jump is backward and `is_invertible` is false. That `is_invertible` is right is only tested.
-- Given the period of a cycle and the gap between two starts on it, streams are called separate only if they share no state, and a reported overlap is real and lies within both. Finding the period and the gap is only tested.
+**Both kinds**
+
+- A jump forward lands on exactly the state that single steps reach. A jump backward lands on a state from which that many single steps return to where it began.
+- `is_invertible` is true exactly when no two states step to the same one.
+- A jump is refused exactly when the state doesn't fit, or the jump is backward and the step can't be inverted. `step`, `distance`, `period` and `compare_streams` refuse exactly the states that don't fit. A state fits if it's below 2^bits, or for an Xorshift, if it has the right number of words and each is below 2^word_bits.
+- `new` refuses exactly the recipes that don't fit, and otherwise makes a generator with the recipe that it was given. For an Xorshift, that's proved of the calls that don't panic.
+- `new`, `step`, the jumps, `distance`, `period` and `compare_streams` always end, and apart from `Xorshift.new` they never panic. Running out of memory isn't covered.
+
+**Multiply-and-add generators**
+
+- A distance leads from the start to the end, and no fewer steps do. It's none only if no number of steps gets there.
+- A period is the exact length of the cycle that the state is on after `bits` steps.
+- Two streams are called separate exactly when they share no state, whatever the multiplier, and whether or not they're on the same cycle. Otherwise the meeting is the first stream's earliest state that's in the second, at its earliest position there.
+- A U256 keeps its value when it's converted to or from a `Nat`, and `from_nat` returns none only for a number that's too large.
 
 ## What's only tested
 
-- **Where a jump lands.** Congruential jumps are compared with single steps for every recipe and state of up to 4 bits, and with the closed formula at every width up to 256. Shift-and-xor jumps are compared with single steps and with matrix squaring on random recipes, and with xoshiro256's published jump polynomials.
-- **Distances and periods,** against a walk for every recipe and pair of states of up to 5 bits, and against the closed formula at every width.
-- **The rest of a verdict on streams,** including streams on different cycles and those with an even multiplier. Verdicts are compared with lists of the streams' states, for every recipe of up to 3 bits and for random 8-bit ones.
-- **Which recipes are refused.**
+- **That `Xorshift.new` doesn't panic.** Its indexes and sizes are checked at run time. It has no limit on the size of a state, so an absurd number of words panics or runs out of memory. The tests go up to the Mersenne Twister's 19,968 bits.
+- **Which failure a refusal gives,** and its message.
+- **That the two plain descriptions are what real generators do.** The tests compare the package with separate plain versions, and with known outputs of Java's generator, RANDU, Marsaglia's xorshifts, xoshiro256 and the Mersenne Twister.
 
-Indexes into the tables are checked at run time, and three loops aren't proved to end.
+Time and memory aren't proved or tested. The figures above were measured by hand.
