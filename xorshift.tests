@@ -1,5 +1,6 @@
 import big { Nat }
 import random
+import tasks
 import ./numbers { minus, nat, two_to_the }
 import ./plain_xorshift { Recipe, random_recipe, xorshift128, xorshift32, xorshift64, xoshiro256 }
 
@@ -151,4 +152,35 @@ test "a state of many blocks jumps to where it steps" (seed: Int) {
   var state = copy start
   for _ in 0..steps { state = generator.step(state) }
   expect generator.jump(start, steps) == state
+}
+
+// Stops the test if the generator takes more memory than the README gives for its bits of state.
+fn Recipe.jump_in_stated_memory(self, start: [u64], steps: Int) -> List<u64> {
+  bits = @words * @word_bits
+  tasks.isolated(limits: tasks.Limits { memory: bits * bits / 2 }, () => {
+    @fast().jump(start, steps)
+  })
+}
+
+// Moves each word down, and makes the new last one from the oldest word and those at the taps.
+fn shift_register(word_bits: Size, words: Size, taps: [Int]) -> Recipe {
+  var operations: List<Operation> = [:set(words, :word(0))]
+  for tap in taps { operations.push(:xor(words, :word(tap))) }
+  for word in 0..words { operations.push(:set(word, :word(word + 1))) }
+  Recipe { word_bits, words, scratch_words: 1, operations }
+}
+
+test "one bit of Ziff's four-tap generator jumps in the memory that its 9,689 bits call for" {
+  taps = [9689 - 471, 9689 - 1586, 9689 - 6988]
+  recipe = shift_register(word_bits: 1, words: 9689, taps)
+  var rng = random.new(1)
+  start = recipe.random_state(edit rng)
+  steps = 30_000
+
+  var draws = copy start
+  for at in 0..steps {
+    draws.push(draws[at] ^ draws[at + taps[0]] ^ draws[at + taps[1]] ^ draws[at + taps[2]])
+  }
+
+  expect recipe.jump_in_stated_memory(start, steps) == draws[steps..]
 }
