@@ -184,3 +184,16 @@ test "one bit of Ziff's four-tap generator jumps in the memory that its 9,689 bi
 
   expect recipe.jump_in_stated_memory(start, steps) == draws[steps..]
 }
+
+test "memory goes by the bits of state, however they're split into words" {
+  word_bits = each(1..=64)
+  words = 2048.ceil_div(word_bits)
+  var rng = random.new(word_bits)
+
+  // A shift register has a few long chains of states, and a random recipe has many short ones.
+  register = shift_register(word_bits, words, taps: [words / 3])
+  for recipe in [register, random_recipe(edit rng, word_bits, words)] {
+    start = recipe.random_state(edit rng)
+    expect recipe.jump_in_stated_memory(start, 2) == recipe.step(recipe.step(start))
+  }
+}
