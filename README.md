@@ -76,7 +76,7 @@ These times are from bench/main.stet, on one core of a recent Xeon. Make a gener
 | 1,024-bit Xorshift | 3.5 ms | 51 µs | 0.36 ms | |
 | 4,096-bit Xorshift | 84 ms | 1.6 ms | 58 ms | |
 
-Making an Xorshift with n bits of state needs about n²/2 bytes, and time that can grow as n³.
+Making an Xorshift with n bits of state needs about n²/4 bytes, whatever the width of its words, and time that can grow as n³.
 
 ## What's proved
 
@@ -102,5 +102,6 @@ The claims compare the package with two plain descriptions that take one step at
 - **That `Xorshift.new` doesn't panic.** Its indexes and sizes are checked at run time. It has no limit on the size of a state, so an absurd number of words panics or runs out of memory. The tests go up to the Mersenne Twister's 19,968 bits.
 - **Which failure a refusal gives,** and its message.
 - **That the two plain descriptions are what real generators do.** The tests compare the package with separate plain versions, and with known outputs of Java's generator, RANDU, Marsaglia's xorshifts, xoshiro256 and the Mersenne Twister.
+- **The memory that an Xorshift needs.** The tests hold it under n²/2 bytes, at every width of word.
 
-Time and memory aren't proved or tested. The figures above were measured by hand.
+Time isn't proved or tested. The figures above were measured by hand.

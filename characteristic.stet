@@ -24,8 +24,9 @@ internal fn polynomial_of(step: Step) -> List<u64> {
   claim if recipe.is_one_to_one() { limbs_value(result) % 2 == 1 }
   claim terminates
 
-  // A row is a state, and then a polynomial that records which of the chain's states it's the sum
-  // of. Row i's lowest bit is i, and it's empty until such a state turns up.
+  // A row is a state that's packed into limbs, and then a polynomial that records which of the
+  // chain's states it's the sum of. Row i's lowest bit is i, and it's empty until such a state
+  // turns up.
   var rows = List.filled(step.words * step.word_bits, List<u64>())
   proof {
     chains.starts_settled(recipe, table_of(recipe, rows))
@@ -61,6 +62,7 @@ fn follow_chain(edit rows: [List<u64>], start: Size, take earlier_product: Nat, 
 
   claim terminates
 
+  state_size = rows.size.ceil_div(64)
   var registers = step.registers(), product = earlier_product
   registers[start / step.word_bits] = u64(1) << (start % step.word_bits)
   spec var earlier = table_of(recipe, rows)
@@ -89,15 +91,19 @@ fn follow_chain(edit rows: [List<u64>], start: Size, take earlier_product: Nat, 
     decreases rows.count(row => row.size == 0)
 
     spec before = rows
-    var row = copy registers[..step.words]
+    var row = pack(registers[..step.words], step.word_bits)
+    spec state = row
     row.extend(product.limbs)
-    proof joins_row(recipe, row, registers[..recipe.words], product.limbs)
+    proof {
+      linear.unpacks(recipe, registers[..recipe.words])
+      joins_row(recipe, row, state, product.limbs)
+    }
 
     found = eliminate(edit row, rows, step)
     proof if rows[start].size == 0 { chains.sweep_keeps(table, head, 0, found else rows.size) }
     lowest_bit = found else {
       // Later chains treat this one's states as zero.
-      for edit stored in rows { stored.truncate(step.words) }
+      for edit stored in rows { stored.truncate(state_size) }
 
       proof {
         chains.chain_ends(recipe, table, head)
@@ -106,7 +112,7 @@ fn follow_chain(edit rows: [List<u64>], start: Size, take earlier_product: Nat, 
         unfold row_of(recipe, row)
       }
 
-      return Nat.from_limbs(row[step.words..])
+      return Nat.from_limbs(row[state_size..])
     }
 
     rows[lowest_bit] = row
@@ -122,6 +128,36 @@ fn follow_chain(edit rows: [List<u64>], start: Size, take earlier_product: Nat, 
     spec earlier = table
     spec head = head.next(recipe)
   }
+}
+
+// Lays the words' bits end to end, so that narrow words take no more room than wide ones.
+fn pack(words: [u64], word_bits: Int) -> List<u64> {
+  proved require 1 <= word_bits <= 64 and are_narrow(words, word_bits)
+  claim result.size == (word_bits * words.size).ceil_div(64)
+  claim limbs_value(result) == packed(words, word_bits)
+
+  var limbs = List<u64>(), pending: u64 = 0, pending_bits = 0
+  for at, word in words {
+    invariant 0 <= pending_bits < 64 and pending < pow2(pending_bits)
+    invariant 64 * limbs.size + pending_bits == word_bits * at
+    invariant limbs_value(limbs) + pow2(64 * limbs.size) * pending == packed(words[..at], word_bits)
+
+    proof word_is_joined(words, word_bits, at, limbs, pending, pending_bits)
+    joined = i128(pending) + (i128(word) << pending_bits)
+    pending_bits += word_bits
+    if pending_bits >= 64 {
+      proof limb_is_filled(limbs, joined, pending_bits)
+      limbs.push(u64.wrap(joined))
+      pending = u64(joined >> 64)
+      pending_bits -= 64
+    } else {
+      pending = u64(joined)
+    }
+  }
+
+  proof limbwise.value_grows(limbs, pending)
+  if pending_bits > 0 { limbs.push(pending) }
+  limbs
 }
 
 // Adds rows to this one until its state's lowest bit has no row, and returns that bit. Returns none
@@ -142,18 +178,18 @@ simd fn eliminate(edit row: [u64], rows: [List<u64>], step: Step) -> Int? {
   claim terminates
 
   spec var swept = 0
-  for word in 0..step.words {
+  for limb in 0..rows.size.ceil_div(64) {
     invariant is_swept(recipe, table, given, row, swept)
-      and every lower in 0..word { row[lower] == 0 }
+      and every lower in 0..limb { row[lower] == 0 }
 
-    while row[word] != 0 {
+    while row[limb] != 0 {
       invariant is_swept(recipe, table, given, row, swept)
-        and every lower in 0..word { row[lower] == 0 }
+        and every lower in 0..limb { row[lower] == 0 }
       decreases rows.size - swept
 
-      lowest_bit = word * step.word_bits + row[word].trailing_zeros()
+      lowest_bit = 64 * limb + row[limb].trailing_zeros()
       proof {
-        lowest_bit_of_row(recipe, row, word)
+        lowest_bit_of_row(recipe, row, limb)
         chains.sweep_skips(table, given, swept, lowest_bit)
       }
 
@@ -166,7 +202,7 @@ simd fn eliminate(edit row: [u64], rows: [List<u64>], step: Step) -> Int? {
       proof {
         rows_add(recipe, before, other, row)
         chains.sweep_clears(table, given, lowest_bit)
-        lower_words_are_zero(recipe, row, word)
+        lower_limbs_are_zero(recipe, row, limb)
       }
     }
   }

@@ -154,7 +154,7 @@ test "a state of many blocks jumps to where it steps" (seed: Int) {
   expect generator.jump(start, steps) == state
 }
 
-// Stops the test if the generator takes more memory than the README gives for its bits of state.
+// Stops the test if the generator takes twice the memory that the README gives for its bits.
 fn Recipe.jump_in_stated_memory(self, start: [u64], steps: Int) -> List<u64> {
   bits = @words * @word_bits
   tasks.isolated(limits: tasks.Limits { memory: bits * bits / 2 }, () => {

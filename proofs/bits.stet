@@ -211,6 +211,18 @@ pub proof fn packed_fits(words: [u64], width: Int) {
   }
 }
 
+pub proof fn packed_grows(words: [u64], word: u64, width: Int) {
+  require width >= 0
+  decreases words.size
+  claim packed(words + [word], width) == packed(words, width) + pow2(width * words.size) * word
+
+  if words.size > 0 {
+    packed_grows(words[1..], word, width)
+    prove (words + [word])[1..] == words[1..] + [word]
+    pow2_of_sum(width, width * (words.size - 1))
+  }
+}
+
 pub proof fn digit_of_packed(words: [u64], width: Int, at: Int) {
   require are_digits(words, width), at >= 0
   decreases at

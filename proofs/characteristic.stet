@@ -2,8 +2,10 @@
 
 part of characteristic
 
+spec fn state_limbs(recipe: ShiftRecipe) -> Int { state_bits(recipe).ceil_div(64) }
+
 spec fn is_row(recipe: ShiftRecipe, row: [u64]) -> Bool {
-  row.size >= recipe.words and are_narrow(row[..recipe.words], recipe.word_bits)
+  row.size >= state_limbs(recipe) and linear.fits(recipe, limbs_value(row[..state_limbs(recipe)]))
 }
 
 spec fn row_of(recipe: ShiftRecipe, row: [u64]) -> Row {
@@ -11,11 +13,9 @@ spec fn row_of(recipe: ShiftRecipe, row: [u64]) -> Row {
 
   claim row.size > 0 or result == Row { state: 0, record: 0 }
 
-  if row.size < recipe.words { return Row { state: 0, record: 0 } }
-  Row {
-    state: packed(row[..recipe.words], recipe.word_bits),
-    record: limbs_value(row[recipe.words..]),
-  }
+  size = state_limbs(recipe)
+  if row.size < size { return Row { state: 0, record: 0 } }
+  Row { state: limbs_value(row[..size]), record: limbs_value(row[size..]) }
 }
 
 spec fn table_of(recipe: ShiftRecipe, rows: [List<u64>]) -> [Row] {
@@ -40,11 +40,51 @@ spec fn is_swept(recipe: ShiftRecipe, table: [Row], given: Row, row: [u64], coun
     and row_of(recipe, row) == sweep(table, given, count)
 }
 
+proof fn word_is_joined(
+  words: [u64],
+  width: Int,
+  at: Int,
+  limbs: [u64],
+  pending: u64,
+  pending_bits: Int,
+) {
+  require 1 <= width <= 64, 0 <= at < words.size, words[at] < pow2(width)
+  require 0 <= pending_bits < 64, pending < pow2(pending_bits)
+  require 64 * limbs.size + pending_bits == width * at
+  require limbs_value(limbs) + pow2(64 * limbs.size) * pending == packed(words[..at], width)
+
+  spec joined = pending + (i128(words[at]) << pending_bits)
+  claim 0 <= joined < pow2(pending_bits + width)
+  claim limbs_value(limbs) + pow2(64 * limbs.size) * joined == packed(words[..at + 1], width)
+
+  pow2_is_shift(pending_bits)
+  prove joined == pending + words[at] * pow2(pending_bits)
+  pow2_of_sum(pending_bits, width)
+  mul_monotonic(words[at] + 1, pow2(width), pow2(pending_bits))
+  pow2_of_sum(64 * limbs.size, pending_bits)
+  bits.packed_grows(words[..at], words[at], width)
+  prove words[..at + 1] == words[..at] + [words[at]]
+  multiply_both_sides(joined, pending + words[at] * pow2(pending_bits), pow2(64 * limbs.size))
+  multiply_both_sides(pow2(width * at), pow2(64 * limbs.size) * pow2(pending_bits), words[at])
+}
+
+proof fn limb_is_filled(limbs: [u64], joined: i128, joined_bits: Int) {
+  require joined_bits >= 64, 0 <= joined < pow2(joined_bits)
+  claim joined >> 64 < pow2(joined_bits - 64)
+  claim limbs_value(limbs + [u64.wrap(joined)]) + pow2(64 * (limbs.size + 1)) * (joined >> 64)
+    == limbs_value(limbs) + pow2(64 * limbs.size) * joined
+
+  pow2_of_sum(64, joined_bits - 64)
+  pow2_of_sum(64, 64 * limbs.size)
+  limbwise.value_grows(limbs, u64.wrap(joined))
+  multiply_both_sides(joined, u64.wrap(joined) + (1 << 64) * (joined >> 64), pow2(64 * limbs.size))
+}
+
 proof fn joins_row(recipe: ShiftRecipe, row: [u64], state: [u64], record: [u64]) {
-  require recipe.is_state(state), row == state + record
+  require state.size == state_limbs(recipe), linear.fits(recipe, limbs_value(state))
+  require row == state + record
   claim is_row(recipe, row),
-    row_of(recipe, row)
-      == Row { state: packed(state, recipe.word_bits), record: limbs_value(record) }
+    row_of(recipe, row) == Row { state: limbs_value(state), record: limbs_value(record) }
 }
 
 proof fn lowest_bit_of_word(word: u64, most: Int) {
@@ -58,51 +98,48 @@ proof fn lowest_bit_of_word(word: u64, most: Int) {
   }
 }
 
-proof fn lowest_bit_of_packed(words: [u64], width: Int, at: Int) {
-  require 1 <= width <= 64, are_narrow(words, width), 0 <= at < words.size, words[at] != 0
-  require every lower in 0..at { words[lower] == 0 }
+proof fn lowest_bit_of_limbs(limbs: [u64], at: Int) {
+  require 0 <= at < limbs.size, limbs[at] != 0, every lower in 0..at { limbs[lower] == 0 }
   decreases at
-  claim twos(packed(words, width), width * words.size) == width * at + words[at].trailing_zeros()
-  claim words[at].trailing_zeros() < width
+  claim twos(limbs_value(limbs), 64 * limbs.size) == 64 * at + limbs[at].trailing_zeros()
 
-  (most, rest) = (width * words.size, packed(words[1..], width))
-  mul_monotonic(1, words.size, width)
-  factors.twos_of_power(width, most)
-  factors.twos_of_product(pow2(width), rest, most)
+  (most, rest) = (64 * limbs.size, limbs_value(limbs[1..]))
+  factors.twos_of_power(64, most)
+  factors.twos_of_product(pow2(64), rest, most)
   if at == 0 {
-    lowest_bit_of_word(words[0], width)
-    factors.twos_of_small(words[0], width)
-    factors.twos_of_sum(words[0], pow2(width) * rest, most)
+    lowest_bit_of_word(limbs[0], most)
+    factors.twos_of_sum(limbs[0], pow2(64) * rest, most)
   } else {
-    lowest_bit_of_packed(words[1..], width, at - 1)
-    factors.twos_of_fewer(rest, width * (words.size - 1), most)
+    lowest_bit_of_limbs(limbs[1..], at - 1)
+    factors.twos_of_fewer(rest, most - 64, most)
   }
 }
 
-proof fn lowest_bit_of_row(recipe: ShiftRecipe, row: [u64], word: Int) {
+proof fn lowest_bit_of_row(recipe: ShiftRecipe, row: [u64], limb: Int) {
   require is_row(recipe, row),
-    0 <= word < recipe.words,
-    row[word] != 0,
-    every lower in 0..word { row[lower] == 0 }
+    0 <= limb < state_limbs(recipe),
+    row[limb] != 0,
+    every lower in 0..limb { row[lower] == 0 }
 
-  spec bit = word * recipe.word_bits + row[word].trailing_zeros()
+  spec bit = 64 * limb + row[limb].trailing_zeros()
   claim twos(row_of(recipe, row).state, state_bits(recipe)) == bit, 0 <= bit < state_bits(recipe)
 
-  lowest_bit_of_packed(row[..recipe.words], recipe.word_bits, word)
+  state = row[..state_limbs(recipe)]
+  lowest_bit_of_limbs(state, limb)
+  factors.twos_of_fewer(limbs_value(state), state_bits(recipe), 64 * state.size)
+  factors.twos_of_small(limbs_value(state), state_bits(recipe))
 }
 
-// The words before the one that has the lowest bit are 0.
-proof fn lower_words_are_zero(recipe: ShiftRecipe, row: [u64], word: Int) {
-  require is_row(recipe, row), 0 <= word <= recipe.words
-  require twos(row_of(recipe, row).state, state_bits(recipe)) >= word * recipe.word_bits
-  decreases word
-  claim every lower in 0..word { row[lower] == 0 }
+// The limbs before the one that has the lowest bit are 0.
+proof fn lower_limbs_are_zero(recipe: ShiftRecipe, row: [u64], limb: Int) {
+  require is_row(recipe, row), 0 <= limb <= state_limbs(recipe)
+  require twos(row_of(recipe, row).state, state_bits(recipe)) >= 64 * limb
+  decreases limb
+  claim every lower in 0..limb { row[lower] == 0 }
 
-  if word > 0 {
-    lower_words_are_zero(recipe, row, word - 1)
-    if row[word - 1] != 0 {
-      lowest_bit_of_packed(row[..recipe.words], recipe.word_bits, word - 1)
-    }
+  if limb > 0 {
+    lower_limbs_are_zero(recipe, row, limb - 1)
+    if row[limb - 1] != 0 { lowest_bit_of_row(recipe, row, limb - 1) }
   }
 }
 
@@ -111,16 +148,17 @@ proof fn rows_add(recipe: ShiftRecipe, row: [u64], other: [u64], sum: [u64]) {
   require every at in 0..sum.size { sum[at] == row[at] ^ (other.get(at) else 0) }
   claim is_row(recipe, sum), row_of(recipe, sum) == row_of(recipe, row).plus(row_of(recipe, other))
 
-  words = recipe.words
-  bits.packed_of_xor(row[..words], other[..words], sum[..words], recipe.word_bits)
-  limbwise.value_of_xor(row[words..], other[words..], sum[words..])
+  size = state_limbs(recipe)
+  limbwise.value_of_xor(row[..size], other[..size], sum[..size])
+  limbwise.value_of_xor(row[size..], other[size..], sum[size..])
+  bits.xor_fits(limbs_value(row[..size]), limbs_value(other[..size]), state_bits(recipe))
 }
 
 proof fn nothing_is_left(recipe: ShiftRecipe, row: [u64]) {
-  require is_row(recipe, row), every word in 0..recipe.words { row[word] == 0 }
+  require is_row(recipe, row), every limb in 0..state_limbs(recipe) { row[limb] == 0 }
   claim row_of(recipe, row).state == 0
 
-  bits.packed_zeros(row[..recipe.words], recipe.word_bits)
+  big.value_of_zeros(row[..state_limbs(recipe)])
 }
 
 proof fn one_bit_state(recipe: ShiftRecipe, registers: [u64], bit: Int) {
@@ -150,13 +188,14 @@ proof fn row_is_stored(
   require next[bit] == row, every at in 0..rows.size { at == bit or next[at] == rows[at] }
   claim are_rows(recipe, next),
     table_of(recipe, next) == table_of(recipe, rows).with_item_at(bit, row_of(recipe, row))
-
-  linear.unpacks(recipe, row[..recipe.words])
 }
 
 proof fn records_are_dropped(recipe: ShiftRecipe, rows: [List<u64>], next: [List<u64>]) {
   require are_rows(recipe, rows), next.size == rows.size
-  require every at in 0..rows.size { next[at] == rows[at][..min(rows[at].size, recipe.words)] }
+  require every at in 0..rows.size {
+    next[at] == rows[at][..min(rows[at].size, state_limbs(recipe))]
+  }
+
   claim are_rows(recipe, next),
     table_of(recipe, next) == chains.without_records(table_of(recipe, rows))
 

@@ -26,6 +26,14 @@ proof fn value_is_packed(limbs: [u64]) {
   if limbs.size > 0 { value_is_packed(limbs[1..]) }
 }
 
+pub proof fn value_grows(limbs: [u64], limb: u64) {
+  claim limbs_value(limbs + [limb]) == limbs_value(limbs) + pow2(64 * limbs.size) * limb
+
+  value_is_packed(limbs)
+  value_is_packed(limbs + [limb])
+  bits.packed_grows(limbs, limb, 64)
+}
+
 pub proof fn limbs_of_value(limbs: [u64]) {
   claim limbs_value(limbs) < pow2(64 * limbs.size)
   claim every at in 0..limbs.size { limbs[at] == limb_at(limbs_value(limbs), at) } by {
