@@ -76,7 +76,7 @@ These times are from bench/main.stet, on one core of a recent Xeon. Make a gener
 | 1,024-bit Xorshift | 3.5 ms | 51 µs | 0.36 ms | |
 | 4,096-bit Xorshift | 84 ms | 1.6 ms | 58 ms | |
 
-Making an Xorshift with n bits of state needs about n²/4 bytes, whatever the width of its words, and time that can grow as n³.
+Making an Xorshift with n bits of state needs about n²/4 bytes, whatever the width of its words, and time that can grow as n³. A recipe that's too large for the machine isn't refused, so the program runs out of memory.
 
 ## What's proved
 
@@ -87,8 +87,8 @@ The claims compare the package with two plain descriptions that take one step at
 - A jump forward lands on exactly the state that single steps reach. A jump backward lands on a state from which that many single steps return to where it began.
 - `is_invertible` is true exactly when no two states step to the same one.
 - A jump is refused exactly when the state doesn't fit, or the jump is backward and the step can't be inverted. `step`, `distance`, `period` and `compare_streams` refuse exactly the states that don't fit. A state fits if it's below 2^bits, or for an Xorshift, if it has the right number of words and each is below 2^word_bits.
-- `new` refuses exactly the recipes that don't fit, and otherwise makes a generator with the recipe that it was given. For an Xorshift, that's proved of the calls that don't panic.
-- `new`, `step`, the jumps, `distance`, `period` and `compare_streams` always end, and apart from `Xorshift.new` they never panic. Running out of memory isn't covered.
+- `new` refuses exactly the recipes that don't fit, and otherwise makes a generator with the recipe that it was given.
+- `new`, `step`, the jumps, `distance`, `period` and `compare_streams` always end, and never panic. That leaves out running out of memory, and one check in `Xorshift.new` that only a state too large for any machine's memory could fail.
 
 **Multiply-and-add generators**
 
@@ -99,9 +99,8 @@ The claims compare the package with two plain descriptions that take one step at
 
 ## What's only tested
 
-- **That `Xorshift.new` doesn't panic.** Its indexes and sizes are checked at run time. It has no limit on the size of a state, so an absurd number of words panics or runs out of memory. The tests go up to the Mersenne Twister's 19,968 bits.
 - **Which failure a refusal gives,** and its message.
 - **That the two plain descriptions are what real generators do.** The tests compare the package with separate plain versions, and with known outputs of Java's generator, RANDU, Marsaglia's xorshifts, xoshiro256 and the Mersenne Twister.
-- **The memory that an Xorshift needs.** The tests hold it under n²/2 bytes, at every width of word.
+- **The memory that an Xorshift needs.** The tests hold it under n²/2 bytes, at every width of word. They go up to the Mersenne Twister's 19,968 bits.
 
 Time isn't proved or tested. The figures above were measured by hand.

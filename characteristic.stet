@@ -9,7 +9,7 @@ part proofs/characteristic
 import big { Nat, limbs_value }
 import ./polynomial { xor_into }
 import ./proofs/bits { packed }
-import ./proofs/chains { Row, is_chain, is_settled, is_triangular, sweep }
+import ./proofs/chains { Row, is_chain, is_settled, is_triangular, leads, sweep }
 import ./proofs/inverses { keeps_constant, will_keep_constant }
 import ./proofs/limbwise
 import ./proofs/linear { annihilates, state_bits }
@@ -21,8 +21,12 @@ import ./shifts { Step }
 internal fn polynomial_of(step: Step) -> List<u64> {
   spec recipe = step.recipe
   claim annihilates(recipe, limbs_value(result))
+
+  // The polynomial 0 sends every state to 0 too, but nothing can be reduced by a constant.
+  claim limbs_value(result) >= 2
   claim if recipe.is_one_to_one() { limbs_value(result) % 2 == 1 }
   claim terminates
+  claim never panics
 
   // A row is a state that's packed into limbs, and then a polynomial that records which of the
   // chain's states it's the sum of. Row i's lowest bit is i, and it's empty until such a state
@@ -39,11 +43,16 @@ internal fn polynomial_of(step: Step) -> List<u64> {
     // The product so far sends every row's state to 0.
     invariant are_rows(recipe, rows) and is_settled(recipe, table_of(recipe, rows), product.value())
     invariant every done in 0..start { rows[done].size > 0 }
+    invariant product.value() > 0 and every row in rows { row.size <= state_limbs(recipe) }
 
     if rows[start].is_empty() { product = follow_chain(edit rows, start, product, step) }
   }
 
-  proof chains.full_table_annihilates(recipe, table_of(recipe, rows), product.value())
+  proof {
+    chains.full_table_annihilates(recipe, table_of(recipe, rows), product.value())
+    one_does_not_annihilate(recipe)
+  }
+
   product.limbs
 }
 
@@ -54,6 +63,9 @@ fn follow_chain(edit rows: [List<u64>], start: Size, take earlier_product: Nat, 
   proved require are_rows(recipe, rows) and start < rows.size and rows[start].size == 0
   proved require is_settled(recipe, table_of(recipe, rows), earlier_product.value())
   proved require keeps_constant(recipe, table_of(recipe, rows), earlier_product.value())
+  proved require earlier_product.value() > 0
+    and every row in rows { row.size <= state_limbs(recipe) }
+  claim result.value() > 0 and every row in rows { row.size <= state_limbs(recipe) }
   claim are_rows(recipe, rows) and is_settled(recipe, table_of(recipe, rows), result.value())
   claim keeps_constant(recipe, table_of(recipe, rows), result.value())
   claim every at in 0..rows.size {
@@ -61,6 +73,7 @@ fn follow_chain(edit rows: [List<u64>], start: Size, take earlier_product: Nat, 
   }
 
   claim terminates
+  claim never panics
 
   state_size = rows.size.ceil_div(64)
   var registers = step.registers(), product = earlier_product
@@ -82,6 +95,8 @@ fn follow_chain(edit rows: [List<u64>], start: Size, take earlier_product: Nat, 
 
     // proofs/chains.stet says what ties each row's record to its state.
     invariant are_rows(recipe, rows) and is_chain(recipe, table, head)
+    invariant leads(head, table)
+      and every row in rows { row.size <= state_size + product.limbs.size }
     invariant will_keep_constant(recipe, earlier, table, pow2(start), head)
     invariant every at in 0..rows.size {
       if (old rows)[at].size > 0 { rows[at].size > 0 }
@@ -107,6 +122,7 @@ fn follow_chain(edit rows: [List<u64>], start: Size, take earlier_product: Nat, 
 
       proof {
         chains.chain_ends(recipe, table, head)
+        chains.sweep_keeps_length(table, head, table.size)
         inverses.chain_ends(recipe, earlier, table, pow2(start), head)
         records_are_dropped(recipe, before, rows)
         unfold row_of(recipe, row)
@@ -124,7 +140,9 @@ fn follow_chain(edit rows: [List<u64>], start: Size, take earlier_product: Nat, 
     }
 
     step.run(edit registers)
+    spec lower_product = product
     product = product.shl(1)
+    proof larger_has_no_fewer_limbs(lower_product, product)
     spec earlier = table
     spec head = head.next(recipe)
   }
@@ -135,6 +153,7 @@ fn pack(words: [u64], word_bits: Int) -> List<u64> {
   proved require 1 <= word_bits <= 64 and are_narrow(words, word_bits)
   claim result.size == (word_bits * words.size).ceil_div(64)
   claim limbs_value(result) == packed(words, word_bits)
+  claim never panics
 
   var limbs = List<u64>(), pending: u64 = 0, pending_bits = 0
   for at, word in words {
@@ -167,6 +186,7 @@ simd fn eliminate(edit row: [u64], rows: [List<u64>], step: Step) -> Int? {
   spec table = table_of(recipe, rows)
   spec given = row_of(recipe, old row)
   proved require are_rows(recipe, rows) and is_row(recipe, row)
+  proved require every other in rows { other.size <= row.size }
   claim match result {
     some(bit) => 0 <= bit < rows.size
       and rows[bit].size == 0
@@ -176,6 +196,7 @@ simd fn eliminate(edit row: [u64], rows: [List<u64>], step: Step) -> Int? {
 
   claim is_row(recipe, row) and row_of(recipe, row) == sweep(table, given, result else rows.size)
   claim terminates
+  claim never panics
 
   spec var swept = 0
   for limb in 0..rows.size.ceil_div(64) {

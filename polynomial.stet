@@ -45,6 +45,7 @@ internal fn Modulus.new(polynomial: [u64]) -> Modulus {
   require bit_length(polynomial) >= 2
   claim result.has_tables()
   claim limbs_value(polynomial) == xor(result.divisor().lower_terms, pow2(result.divisor().degree))
+  claim never panics except [too_many_tables]
 
   degree = bit_length(polynomial) - 1
   var lower_terms = List.filled(4 * degree.ceil_div(256), u64(0))
@@ -248,7 +249,8 @@ fn Modulus.square_tables(self) -> List<SquareTable> {
   claim are_tables(result, divisor, divisor.padded_degree(), 0)
 
   blocks = @lower_terms.size / 4
-  var tables = List<SquareTable>.filled(blocks * @high_halves(), [[[0; 4]; 16]; 8])
+  count = blocks.checked_mul(@high_halves()) else too_many_tables()
+  var tables = List<SquareTable>.filled(count, [[[0; 4]; 16]; 8])
   spec first = 32 * @low_halves()
   proof blank_tables(tables, divisor)
 
@@ -278,6 +280,10 @@ fn Modulus.square_tables(self) -> List<SquareTable> {
 
   tables
 }
+
+// It takes a degree of over 2^38 to get here, and no machine has the memory to find such a
+// polynomial.
+internal fn too_many_tables() -> never { panic("the number of tables doesn't fit in an Int") }
 
 // The choices that include a term are the ones so far, with its square added.
 inline fn add_term(edit choices: [Block; 16], term: Int, square: [u64]) {
@@ -314,6 +320,7 @@ inline fn spread(bits: u32) -> u64 {
 internal fn bit_length(limbs: [u64]) -> Size {
   claim above(limbs_value(limbs), result) == 0
   claim result == 0 or above(limbs_value(limbs), result - 1) == 1
+  claim result <= 64 * limbs.size
 
   at = limbs.find_last_where(limb => limb != 0) else return 0
 
@@ -326,12 +333,14 @@ internal fn bit_length(limbs: [u64]) -> Size {
 }
 
 internal inline fn has_bit(limbs: [u64], bit: Size) -> Bool {
+  require bit / 64 < limbs.size
   claim result == is_set(limbs_value(limbs), bit) by { bit_of_limbs(limbs, bit) }
 
   (limbs[bit / 64] >> (bit % 64)) & 1 == 1
 }
 
 internal inline fn flip_bit(edit limbs: [u64], bit: Size) {
+  require bit / 64 < limbs.size
   claim limbs_value(limbs) == xor(limbs_value(old limbs), pow2(bit)) by {
     flips_bit(old limbs, bit)
   }

@@ -36,6 +36,7 @@ pub fn Xorshift.new(
   }
 
   claim terminates
+  claim never panics except [polynomial.too_many_tables]
 
   single_step = Step.new(word_bits, words, operations, scratch_words)
 

@@ -111,6 +111,42 @@ pub proof fn sweep_keeps(table: [Row], row: Row, from: Int, to: Int) {
   }
 }
 
+// One more than a polynomial's degree, or 0 if it's 0.
+pub spec fn length(polynomial: Int) -> Int {
+  decreases polynomial
+  claim result >= 0, (result == 0) == (polynomial <= 0)
+
+  if polynomial <= 0 { 0 } else { 1 + length(polynomial / 2) }
+}
+
+// Whether this row's record has a higher term than any in the table.
+pub spec fn leads(row: Row, table: [Row]) -> Bool {
+  row.record > 0 and every other in table { length(other.record) < length(row.record) }
+}
+
+proof fn xor_keeps_length(a: Int, b: Int) {
+  require a >= 0, b >= 0, length(b) < length(a)
+  decreases a
+  claim length(xor(a, b)) == length(a)
+
+  if b > 0 {
+    xor_keeps_length(a / 2, b / 2)
+    bits.xor_halves(a, b)
+  }
+}
+
+// Nothing can cancel that term, which is why a chain's product is never 0.
+pub proof fn sweep_keeps_length(table: [Row], row: Row, count: Int) {
+  require leads(row, table), count <= table.size
+  decreases count
+  claim length(sweep(table, row, count).record) == length(row.record)
+
+  if count > 0 {
+    sweep_keeps_length(table, row, count - 1)
+    xor_keeps_length(sweep(table, row, count - 1).record, table[count - 1].record)
+  }
+}
+
 spec fn agree(recipe: ShiftRecipe, a: Row, b: Row) -> Bool {
   applied(recipe, a.record, b.state) == applied(recipe, b.record, a.state)
 }
@@ -153,8 +189,8 @@ pub proof fn starts_settled(recipe: ShiftRecipe, table: [Row]) {
 }
 
 pub proof fn chain_starts(recipe: ShiftRecipe, table: [Row], head: Row) {
-  require is_settled(recipe, table, head.record)
-  claim is_chain(recipe, table, head)
+  require is_settled(recipe, table, head.record), head.record > 0
+  claim is_chain(recipe, table, head), leads(head, table)
 }
 
 pub spec fn Row.next(self, recipe: ShiftRecipe) -> Row {
@@ -172,11 +208,13 @@ proof fn swept_head_agrees(recipe: ShiftRecipe, table: [Row], head: Row, count: 
 }
 
 pub proof fn chain_grows(recipe: ShiftRecipe, table: [Row], head: Row, bit: Int) {
-  require is_chain(recipe, table, head), 0 <= bit < table.size
+  require is_chain(recipe, table, head), leads(head, table), 0 <= bit < table.size
 
   spec grown = table.with_item_at(bit, sweep(table, head, bit))
-  claim is_chain(recipe, grown, head.next(recipe))
+  claim is_chain(recipe, grown, head.next(recipe)), leads(head.next(recipe), grown)
 
+  sweep_keeps_length(table, head, bit)
+  prove length(2 * head.record) == length(head.record) + 1
   swept_head_agrees(recipe, table, head, bit)
   prove every at in 0..grown.size { agree(recipe, grown[at], head.next(recipe)) } by {
     linear.applied_commutes(recipe, grown[at].record, head.state)

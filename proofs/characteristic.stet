@@ -40,6 +40,27 @@ spec fn is_swept(recipe: ShiftRecipe, table: [Row], given: Row, row: [u64], coun
     and row_of(recipe, row) == sweep(table, given, count)
 }
 
+proof fn one_does_not_annihilate(recipe: ShiftRecipe) {
+  claim not annihilates(recipe, 1)
+
+  linear.advance_is_linear(recipe, 0, 0)
+  prove linear.applied(recipe, 1, 1) == 1
+  pow2_grows(1, state_bits(recipe))
+  unfold annihilates(recipe, 1)
+}
+
+proof fn larger_has_no_fewer_limbs(a: Nat, b: Nat) {
+  require a.value() <= b.value()
+  claim a.limbs.size <= b.limbs.size
+
+  if a.limbs.size > b.limbs.size {
+    top = a.limbs.size - 1
+    limbwise.limbs_of_value(a.limbs)
+    limbwise.limbs_of_value(b.limbs)
+    limbwise.limb_past_end(a.value(), 64 * b.limbs.size, top)
+  }
+}
+
 proof fn word_is_joined(
   words: [u64],
   width: Int,
@@ -54,12 +75,15 @@ proof fn word_is_joined(
   require limbs_value(limbs) + pow2(64 * limbs.size) * pending == packed(words[..at], width)
 
   spec joined = pending + (i128(words[at]) << pending_bits)
-  claim 0 <= joined < pow2(pending_bits + width)
+  claim 0 <= joined < pow2(pending_bits + width) <= 1 << 127
+  claim pending_bits + width >= 64 or joined < 1 << 64
   claim limbs_value(limbs) + pow2(64 * limbs.size) * joined == packed(words[..at + 1], width)
 
   pow2_is_shift(pending_bits)
   prove joined == pending + words[at] * pow2(pending_bits)
   pow2_of_sum(pending_bits, width)
+  pow2_grows(pending_bits + width, 127)
+  if pending_bits + width < 64 { pow2_grows(pending_bits + width, 64) }
   mul_monotonic(words[at] + 1, pow2(width), pow2(pending_bits))
   pow2_of_sum(64 * limbs.size, pending_bits)
   bits.packed_grows(words[..at], words[at], width)
