@@ -86,7 +86,7 @@ The claims compare the package with two plain descriptions that take one step at
 
 - A jump forward lands on exactly the state that single steps reach. A jump backward lands on a state from which that many single steps return to where it began.
 - `is_invertible` is true exactly when no two states step to the same one.
-- A jump is refused exactly when the state doesn't fit, or the jump is backward and the step can't be inverted. `step`, `distance`, `period` and `compare_streams` refuse exactly the states that don't fit. A state fits if it's below 2^bits, or for an Xorshift, if it has the right number of words and each is below 2^word_bits.
+- A jump is refused exactly when the state doesn't fit, or the jump is backward and the step can't be inverted. The refusal is `:not_invertible` exactly when the state fits. `step`, `distance`, `period` and `compare_streams` refuse exactly the states that don't fit. A state fits if it's below 2^bits, or for an Xorshift, if it has the right number of words and each is below 2^word_bits.
 - `new` refuses exactly the recipes that don't fit, and otherwise makes a generator with the recipe that it was given.
 - `new`, `step`, the jumps, `distance`, `period` and `compare_streams` always end, and never panic. That leaves out running out of memory, and one check in `Xorshift.new` that only a state too large for any machine's memory could fail.
 
@@ -99,7 +99,7 @@ The claims compare the package with two plain descriptions that take one step at
 
 ## What's only tested
 
-- **Which failure a refusal gives,** and its message.
+- **Which failure names a bad recipe or a state that doesn't fit,** and every failure's message.
 - **That the two plain descriptions are what real generators do.** The tests compare the package with separate plain versions, and with known outputs of Java's generator, RANDU, Marsaglia's xorshifts, xoshiro256 and the Mersenne Twister.
 - **The memory that an Xorshift needs.** The tests hold it under n²/2 bytes, at every width of word. They go up to the Mersenne Twister's 19,968 bits.
 

@@ -153,6 +153,7 @@ pub fn Lcg.step(self, state: W) -> W fails Refusal {
 // Returns the state that's `steps` steps after this one, or before it if `steps` is negative.
 pub fn Lcg.jump(self, state: W, steps: Int) -> W fails Refusal {
   claim succeeds == (@is_state(state) and (steps >= 0 or @is_invertible()))
+  claim (fails :not_invertible) == (fails and @is_state(state))
   claim if succeeds {
     @is_state(result) and @recurrence().is_jump(state.number(), steps, result.number())
   }
@@ -166,6 +167,7 @@ pub fn Lcg.jump(self, state: W, steps: Int) -> W fails Refusal {
 // The same as `jump`, for a count of any size.
 pub fn Lcg.jump_far(self, state: W, steps: Integer) -> W fails Refusal {
   claim succeeds == (@is_state(state) and (steps.value() >= 0 or @is_invertible()))
+  claim (fails :not_invertible) == (fails and @is_state(state))
   claim if succeeds {
     @is_state(result) and @recurrence().is_jump(state.number(), steps.value(), result.number())
   }
@@ -180,6 +182,7 @@ pub fn Lcg.jump_far(self, state: W, steps: Integer) -> W fails Refusal {
 inline fn Lcg.travel(self, state: W, is_backward: Bool, count: [u64]) -> W fails Refusal {
   spec rule = @recurrence()
   claim succeeds == (@is_state(state) and (not is_backward or @is_invertible()))
+  claim (fails :not_invertible) == (fails and @is_state(state))
   claim if succeeds {
     @is_state(result)
       and has_traveled(rule, state.number(), is_backward, big.limbs_value(count), result.number())
@@ -218,7 +221,7 @@ inline fn Lcg.travel(self, state: W, is_backward: Bool, count: [u64]) -> W fails
 }
 
 fn Lcg.check(self, state: W) fails Refusal {
-  claim succeeds == @is_state(state)
+  claim succeeds == @is_state(state), not fails :not_invertible
 
   proof fits_if_unmasked(state, @mask, @bits)
   if state.masked(@mask) != state { fail :state_too_wide }

@@ -79,6 +79,7 @@ pub fn Xorshift.step(self, state: [u64]) -> List<u64> fails Refusal {
 // Returns the state that's `steps` steps after this one, or before it if `steps` is negative.
 pub fn Xorshift.jump(self, state: [u64], steps: Int) -> List<u64> fails Refusal {
   claim succeeds == (@is_state(state) and (steps >= 0 or @is_invertible()))
+  claim (fails :not_invertible) == (fails and @is_state(state))
   claim if succeeds { @recipe().is_jump(state, steps, result) }
   claim terminates
   claim never panics
@@ -89,6 +90,7 @@ pub fn Xorshift.jump(self, state: [u64], steps: Int) -> List<u64> fails Refusal 
 // The same as `jump`, for a count of any size.
 pub fn Xorshift.jump_far(self, state: [u64], steps: Integer) -> List<u64> fails Refusal {
   claim succeeds == (@is_state(state) and (steps.value() >= 0 or @is_invertible()))
+  claim (fails :not_invertible) == (fails and @is_state(state))
   claim if succeeds { @recipe().is_jump(state, steps.value(), result) }
   claim terminates
   claim never panics
@@ -101,6 +103,7 @@ fn Xorshift.travel(self, state: [u64], is_backward: Bool, count: [u64]) -> List<
   spec recipe = @recipe()
   spec steps = limbs_value(count)
   claim succeeds == (@is_state(state) and (not is_backward or @is_invertible()))
+  claim (fails :not_invertible) == (fails and @is_state(state))
   claim if succeeds {
     recipe.is_jump(state, if is_backward { -steps } else { steps }, result)
   }
@@ -145,7 +148,7 @@ fn Xorshift.travel(self, state: [u64], is_backward: Bool, count: [u64]) -> List<
 }
 
 fn Xorshift.check(self, state: [u64]) fails Refusal {
-  claim succeeds == @is_state(state)
+  claim succeeds == @is_state(state), not fails :not_invertible
 
   prove every word in state {
     (word.bit_width() <= @single_step.word_bits) == (word < pow2(@single_step.word_bits))
