@@ -125,7 +125,6 @@ fn follow_chain(edit rows: [List<u64>], start: Size, take earlier_product: Nat, 
         chains.sweep_keeps_length(table, head, table.size)
         inverses.chain_ends(recipe, earlier, table, pow2(start), head)
         records_are_dropped(recipe, before, rows)
-        unfold row_of(recipe, row)
       }
 
       return Nat.from_limbs(row[state_size..])

@@ -92,6 +92,7 @@ fn squares<W: Word>(step: Leap<W>, bits: Size) -> List<Leap<W>> {
   proof first_leaps(step, bits)
   var leaps = List.filled(bits + 1, step), leap = step
   for power in 1..bits + 1 {
+    // Each leap takes twice the steps of the one before it.
     invariant every done in 0..power { leaps[done].takes(rule, pow2(done)) }
 
     proof leaps_add(rule, leap, pow2(power - 1), leap, pow2(power - 1))

@@ -200,7 +200,6 @@ inline fn Modulus.square(self, remainder: [u64], edit out: [u64]) {
     var sum: Block = [0; 4]
     for at, table in @tables[block * high_halves..(block + 1) * high_halves] {
       coefficients = half(remainder, low_halves + at)
-      proof index_splits(block, at, high_halves)
       for group in 0..8 {
         invariant is_sum(sum, divisor, start, 32 * (low_halves + at) + 4 * group, block)
 
@@ -263,7 +262,6 @@ fn Modulus.square_tables(self) -> List<SquareTable> {
 
   for term in 0..32 * @high_halves() {
     invariant @is_remainder(square) and limbs_value(square) == divisor.x_to_the(2 * (first + term))
-    invariant are_tables(tables, divisor, first + term, 0)
 
     for block in 0..blocks {
       invariant are_tables(tables, divisor, first + term, block)

@@ -125,8 +125,9 @@ pub proof fn xor_splits(a: Int, high_a: Int, b: Int, high_b: Int, count: Int) {
   if count > 0 {
     half = pow2(count - 1)
     xor_splits(a / 2, high_a, b / 2, high_b, count - 1)
-    multiply_both_sides(pow2(count), 2 * half, high_a)
     (x, y) = (a + pow2(count) * high_a, b + pow2(count) * high_b)
+
+    // Halving each side leaves the same split, one bit lower.
     prove x / 2 == a / 2 + half * high_a and x % 2 == a % 2
     prove y / 2 == b / 2 + half * high_b and y % 2 == b % 2
     xor_halves(x, y)
@@ -218,7 +219,6 @@ pub proof fn packed_grows(words: [u64], word: u64, width: Int) {
 
   if words.size > 0 {
     packed_grows(words[1..], word, width)
-    prove (words + [word])[1..] == words[1..] + [word]
     pow2_of_sum(width, width * (words.size - 1))
   }
 }

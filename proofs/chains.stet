@@ -129,10 +129,7 @@ proof fn xor_keeps_length(a: Int, b: Int) {
   decreases a
   claim length(xor(a, b)) == length(a)
 
-  if b > 0 {
-    xor_keeps_length(a / 2, b / 2)
-    bits.xor_halves(a, b)
-  }
+  if b > 0 { xor_keeps_length(a / 2, b / 2) }
 }
 
 // Nothing can cancel that term, which is why a chain's product is never 0.
@@ -203,7 +200,6 @@ proof fn swept_head_agrees(recipe: ShiftRecipe, table: [Row], head: Row, count: 
   spec swept = sweep(table, head, count)
   claim all_agree(recipe, table, swept), agree(recipe, swept, head)
 
-  unfold is_chain(recipe, table, head)
   sweep_agrees(recipe, table, head, count, head)
 }
 
@@ -214,11 +210,9 @@ pub proof fn chain_grows(recipe: ShiftRecipe, table: [Row], head: Row, bit: Int)
   claim is_chain(recipe, grown, head.next(recipe)), leads(head.next(recipe), grown)
 
   sweep_keeps_length(table, head, bit)
-  prove length(2 * head.record) == length(head.record) + 1
   swept_head_agrees(recipe, table, head, bit)
   prove every at in 0..grown.size { agree(recipe, grown[at], head.next(recipe)) } by {
     linear.applied_commutes(recipe, grown[at].record, head.state)
-    linear.applied_splits(recipe, 2 * head.record, grown[at].state)
   }
 }
 

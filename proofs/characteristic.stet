@@ -40,14 +40,7 @@ spec fn is_swept(recipe: ShiftRecipe, table: [Row], given: Row, row: [u64], coun
     and row_of(recipe, row) == sweep(table, given, count)
 }
 
-proof fn one_does_not_annihilate(recipe: ShiftRecipe) {
-  claim not annihilates(recipe, 1)
-
-  linear.advance_is_linear(recipe, 0, 0)
-  prove linear.applied(recipe, 1, 1) == 1
-  pow2_grows(1, state_bits(recipe))
-  unfold annihilates(recipe, 1)
-}
+proof fn one_does_not_annihilate(recipe: ShiftRecipe) { claim not annihilates(recipe, 1) }
 
 proof fn larger_has_no_fewer_limbs(a: Nat, b: Nat) {
   require a.value() <= b.value()
@@ -80,16 +73,11 @@ proof fn word_is_joined(
   claim limbs_value(limbs) + pow2(64 * limbs.size) * joined == packed(words[..at + 1], width)
 
   pow2_is_shift(pending_bits)
-  prove joined == pending + words[at] * pow2(pending_bits)
   pow2_of_sum(pending_bits, width)
   pow2_grows(pending_bits + width, 127)
   if pending_bits + width < 64 { pow2_grows(pending_bits + width, 64) }
-  mul_monotonic(words[at] + 1, pow2(width), pow2(pending_bits))
   pow2_of_sum(64 * limbs.size, pending_bits)
   bits.packed_grows(words[..at], words[at], width)
-  prove words[..at + 1] == words[..at] + [words[at]]
-  multiply_both_sides(joined, pending + words[at] * pow2(pending_bits), pow2(64 * limbs.size))
-  multiply_both_sides(pow2(width * at), pow2(64 * limbs.size) * pow2(pending_bits), words[at])
 }
 
 proof fn limb_is_filled(limbs: [u64], joined: i128, joined_bits: Int) {
@@ -101,7 +89,6 @@ proof fn limb_is_filled(limbs: [u64], joined: i128, joined_bits: Int) {
   pow2_of_sum(64, joined_bits - 64)
   pow2_of_sum(64, 64 * limbs.size)
   limbwise.value_grows(limbs, u64.wrap(joined))
-  multiply_both_sides(joined, u64.wrap(joined) + (1 << 64) * (joined >> 64), pow2(64 * limbs.size))
 }
 
 proof fn joins_row(recipe: ShiftRecipe, row: [u64], state: [u64], record: [u64]) {

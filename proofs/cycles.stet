@@ -58,7 +58,6 @@ pub proof fn odd_is_one_to_one(rule: Recurrence) {
     // The top bit is lost.
     top = pow2(rule.bits - 1)
     multiply_both_sides(rule.multiplier, 2 * (rule.multiplier / 2), top)
-    remainders_multiply_add(pow2(rule.bits), rule.multiplier / 2, rule.increment, pow2(rule.bits))
     prove rule.after(top, 0) == top and rule.after(0, 0) == 0
     prove rule.after(top, 1) == rule.after(0, 1)
   }

@@ -365,7 +365,6 @@ pub proof fn chain_grows(
   spans_what_sweep_adds(table, grown, head, bit)
   spans_row(grown, bit)
   spans_sum(grown, xor(head.state, row.state), row.state)
-  bits.xor_cancels(head.state, row.state)
   source_is_found(recipe, grown, head.state, pow2(grown.size))
   new_state_is_unspanned(table, head, bit)
   if has_source(recipe, table, next) {
@@ -382,7 +381,6 @@ pub proof fn chain_ends(recipe: ShiftRecipe, earlier: [Row], table: [Row], first
 
   claim keeps_constant(recipe, settled, last.record)
 
-  unfold keeps_constant(recipe, settled, last.record)
   if not recipe.is_one_to_one() { return }
 
   record_is_ignored(table, head)

@@ -30,7 +30,6 @@ pub proof fn value_grows(limbs: [u64], limb: u64) {
   claim limbs_value(limbs + [limb]) == limbs_value(limbs) + pow2(64 * limbs.size) * limb
 
   value_is_packed(limbs)
-  value_is_packed(limbs + [limb])
   bits.packed_grows(limbs, limb, 64)
 }
 
@@ -137,7 +136,6 @@ pub proof fn limb_of_half(number: Int, at: Int) {
   } else {
     (low, next) = (limb_at(number, 0), limb_at(number, 1))
     high = number / (1 << 64)
-    prove (low >> 1) | (next <<% 63) == low / 2 + next % 2 * (1 << 63) by bits
     division_is_unique(number / 2, 1 << 64, high / 2, low / 2 + next % 2 * (1 << 63))
   }
 }

@@ -164,7 +164,6 @@ proof fn power_applies_twice(
   terms = divisor.padded_degree()
   remainders.power_fits(divisor, is_negative, exponent)
   pow2_grows(divisor.degree, terms)
-  bits.above_is_quotient(power, terms)
   bits.below_and_above(power, terms)
   square_applies_twice(recipe, divisor, power, terms, state)
 }

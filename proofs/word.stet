@@ -31,7 +31,6 @@ proof fn masks_limb(limb: u64, mask: u64, high: Int, high_mask: Int, high_kept: 
     if bits >= 64 {
       pow2_of_sum(64, bits - 64)
       prove mask == (1 << 64) - 1 and high_mask == pow2(bits - 64) - 1
-      multiply_both_sides(pow2(bits), pow2(bits - 64) * (1 << 64), high / pow2(bits - 64))
     } else if bits > 0 {
       pow2_of_sum(bits, 64 - bits)
       masks_one_limb(limb, mask, bits)
