@@ -57,7 +57,7 @@ test "xorshift32 comes full circle" {
 | `jump_far(state, steps)` | Both | The same, for a `big.Integer` of any size. |
 | `is_invertible()` | Both | Whether it can jump backward. |
 | `distance(start, end)` | Lcg | The fewest steps forward from one to the other, or none if it never gets there. |
-| `period(state)` | Lcg | The length of the cycle that the state is on, or ends up on. A longer stream repeats itself. |
+| `period(state)` | Lcg | The length of the cycle that the state is on, or ends up on. If the step can be inverted, a longer stream repeats itself. If it can't, the period is 1, but up to `bits` other states come first. |
 | `compare_streams(first, second)` | Lcg | `:separate`, or `:overlapping` with the position in each stream of the first one's earliest shared state. |
 
 `new` fails with a `BadRecipe`. The other calls fail with a `Refusal` if a state doesn't fit the generator, or if a jump is backward and the step can't be inverted. The package works on states, so scrambling a state into an output is left to you.
