@@ -76,7 +76,7 @@ These times are from bench/main.stet, on one core of a recent Xeon. Make a gener
 | 1,024-bit Xorshift | 3.5 ms | 51 µs | 0.36 ms | |
 | 4,096-bit Xorshift | 84 ms | 1.6 ms | 58 ms | |
 
-Making an Xorshift with n bits of state needs about n²/4 bytes, whatever the width of its words, and time that can grow as n³. A recipe that's too large for the machine isn't refused, so the program runs out of memory.
+Making an Xorshift with n bits of state needs about n²/4 bytes, whatever the width of its words, and time that can grow as n³. The time depends on the recipe too: the Mersenne Twister takes 0.2 s, and WELL19937a, which is the same size, takes over half a minute. A recipe that's too large for the machine isn't refused, so the program runs out of memory.
 
 ## What's proved
 
