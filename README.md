@@ -101,6 +101,6 @@ The claims compare the package with two plain descriptions that take one step at
 
 - **Which failure names a bad recipe or a state that doesn't fit,** and every failure's message.
 - **That the two plain descriptions are what real generators do.** The tests compare the package with separate plain versions, and with known outputs of Java's generator, RANDU, Marsaglia's xorshifts, xoshiro256 and the Mersenne Twister.
-- **The memory that an Xorshift needs.** The tests hold it under n²/2 bytes, at every width of word. They go up to the Mersenne Twister's 19,968 bits.
+- **The memory that an Xorshift needs.** The tests hold it under n²/2 bytes, at every width of word for 2,048 bits of state, and in one-bit words for 9,689.
 
 Time isn't proved or tested. The figures above were measured by hand.
