@@ -1,10 +1,7 @@
 # Notes
 
 ## Open questions
-- **Is a modulus that isn't a power of two wanted?** SPEC.md says "on up to 256 bits" and "bit by bit", so the multiplying kind works modulo 2^bits. That leaves out generators with a prime modulus, such as MINSTD, where a distance is a discrete logarithm.
-- **Does a stream's length count states or steps?** It counts states. A stream of length n holds its start and the n - 1 states after it, so streams that are cut back to back are separate. A generator that steps before it draws gets the same verdict if its step can be inverted. If it can't, give the state after the seed as the start.
-- **Should a shift-and-xor recipe that's too large for memory be refused?** SPEC.md gives no limit, so `Xorshift.new` tries any size, and the program stops if memory runs out. That takes a mistyped count of words or scratch words, or a real generator such as GSL's gfsr4, whose 310,048 bits would need about 24 GB. The alternative is a limit that the caller can raise, with a `BadRecipe` beyond it.
-- **Do the largest well-mixed generators have to be quick to make?** `Xorshift.new` takes over half a minute for WELL19937a, and over six minutes for a similar recipe of 44,512 bits. A jump of a trillion steps then takes under a second. Berlekamp–Massey should find the polynomial in seconds, but it would need a new proof, and today's method as a fallback.
+None.
 
 ## Rules that must always hold
 1. A jump lands on exactly the state that single steps would reach, however far it goes.
@@ -12,10 +9,18 @@
 3. A distance is the fewest steps from one state to the other, and there is none only if no number of steps gets there.
 4. Two streams are called separate only if they share no state, and an overlap names the earliest state of the first that they do share.
 5. A recipe or a state that doesn't fit the generator is refused, and never cut down to fit.
+6. No two workers of a plan ever share a state, and no plan whose seed fits is refused unless two would.
+7. A stream in a list is called separate exactly when it shares no state with any other, and every overlap that's named is real and the earliest.
+8. Tracing any state of a worker's stream names that worker, and tracing any other state names none.
 
 ## Other rules
 - A backward jump is refused for every state of a step that can't be inverted, even a state that has just one before it. A jump of 0 steps isn't backward.
-- An empty stream is separate from every other.
+- An empty stream is separate from every other, and a stream that only repeats its own states overlaps nothing.
+- A length counts states, and not steps. For a generator that steps before it draws, and whose step can't be inverted, give the state after the seed as the start.
+- Checking a list takes time that grows roughly with the number of streams, whatever their lengths, overlaps and cycles. 100,000 streams of a 64-bit generator take a few seconds at most.
+- Making a plan, asking it for a stream and tracing a state each take well under a second, and little memory, for any number of workers.
+- A plan whose seed doesn't fit is refused for that, even if it has no workers or would have too many.
 - A shift or a rotation is by at least 0 bits, and by less than a word.
 - A recipe that reads a scratch word before setting it is refused, since a value that's carried between steps belongs in the state.
 - A shift-and-xor recipe is refused if it has more than 2^56 words, counting scratch words. That's its only limit on size.
+- README.md has to say that a recipe that's too large for memory isn't refused, and that the largest well-mixed recipes may be slow to make. The owner accepts both on that condition.
