@@ -4,6 +4,7 @@
 pub module
 
 import ./lcg
+import ./plan
 import ./problems
 import ./recurrence
 import ./shift_recipe
@@ -26,6 +27,9 @@ pub type Stream<W: Word> = streams.Stream<W>
 pub type Verdict = streams.Verdict
 pub type Meeting = streams.Meeting
 
+// Evenly spaced streams of an Lcg, for any number of workers.
+pub type Plan<W: Word> = plan.Plan<W>
+
 // A shift-and-xor generator, whose state is any number of words.
 pub type Xorshift = xorshift.Xorshift
 pub type Operation = shifts.Operation
@@ -36,3 +40,5 @@ pub type ShiftRecipe = shift_recipe.ShiftRecipe
 
 pub type BadRecipe = problems.BadRecipe
 pub type Refusal = problems.Refusal
+pub type BadPlan = problems.BadPlan
+pub type NoSuchWorker = problems.NoSuchWorker

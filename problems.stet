@@ -1,5 +1,7 @@
 // The ways in which a call can fail.
 
+import big { Nat }
+
 // Why a generator can't be made.
 pub type BadRecipe =
   | bad_width(Int)  // This holds the most bits that are allowed.
@@ -39,4 +41,25 @@ Refusal is Shown {
       :not_invertible => "the step can't be inverted, so the generator can't jump backward"
     }
   }
+}
+
+// Why a plan can't be made.
+pub type BadPlan =
+  | seed_too_wide
+  | too_many_workers(Nat)  // This holds the most that the seed, stride and length allow.
+
+BadPlan is Shown {
+  fn text(self) -> Text {
+    match self {
+      :seed_too_wide => "the seed has more bits than the generator"
+      :too_many_workers(most) => "two workers would share a state, so there can be at most {most}"
+    }
+  }
+}
+
+// A plan was asked for a worker that it doesn't have. This holds how many it does have.
+pub data NoSuchWorker { workers: Nat }
+
+NoSuchWorker is Shown {
+  fn text(self) -> Text { "a worker's number has to be less than {@workers}" }
 }

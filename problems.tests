@@ -1,3 +1,5 @@
+import ./numbers { nat }
+
 test "a message says what to mend" {
   expect "{BadRecipe.bad_width(128)}" == "the number of bits has to be from 1 to 128"
   expect "{BadRecipe.multiplier_too_wide}" == "the multiplier has more bits than the generator"
@@ -10,4 +12,8 @@ test "a message says what to mend" {
   expect "{Refusal.state_too_wide}" == "the state has more bits than the generator"
   expect "{Refusal.wrong_word_count(1)}" == "the state has to have 1 word"
   expect "{Refusal.wrong_word_count(4)}" == "the state has to have 4 words"
+  expect "{BadPlan.seed_too_wide}" == "the seed has more bits than the generator"
+  expect "{BadPlan.too_many_workers(nat(8))}"
+    == "two workers would share a state, so there can be at most 8"
+  expect "{NoSuchWorker { workers: nat(8) }}" == "a worker's number has to be less than 8"
 }
