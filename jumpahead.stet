@@ -29,6 +29,7 @@ pub type Meeting = streams.Meeting
 
 // Evenly spaced streams of an Lcg, for any number of workers.
 pub type Plan<W: Word> = plan.Plan<W>
+pub type Origin = plan.Origin
 
 // A shift-and-xor generator, whose state is any number of words.
 pub type Xorshift = xorshift.Xorshift

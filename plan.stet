@@ -5,7 +5,7 @@
 import big { Nat }
 import ./counts { difference, is_less, one, steps_to_get_below }
 import ./lcg { Lcg }
-import ./problems { BadPlan, NoSuchWorker }
+import ./problems { BadPlan, NoSuchWorker, Refusal }
 import ./streams { Stream }
 import ./strides { first_holder }
 import ./word { Word }
@@ -17,6 +17,9 @@ pub type Plan<W: Word> {
   pub readonly stride: Nat,
   pub readonly length: Nat,
 }
+
+// The worker whose stream holds a state, and the state's earliest position there.
+pub data Origin { worker: Nat, position: Nat }
 
 // Gives worker k the `length` states that start k * stride steps after the seed.
 pub fn Plan.new(
@@ -63,4 +66,24 @@ pub fn Plan.stream(self, worker: Nat) -> Stream<W> fails NoSuchWorker {
 fn Plan.start_of(self, worker: Nat) -> W {
   steps = worker.mul(@stride).to_integer()
   @generator.jump_far(@seed, steps) catch _ { panic("the seed fits") }
+}
+
+// Says where in the plan a state is. Returns none if it's in no worker's stream.
+pub fn Plan.trace(self, state: W) -> Origin? fails Refusal {
+  place = try @generator.distance(@seed, state)
+  worker = try @suspect(place)
+  if not is_less(worker, @workers) { return none }
+
+  position = try @generator.distance(@start_of(worker), state)
+  if is_less(position, @length) { Origin { worker, position } } else { none }
+}
+
+// Returns the only worker that could hold the state that's `place` steps after the seed.
+fn Plan.suspect(self, place: Nat) -> Nat? fails Refusal {
+  if @generator.is_invertible() {
+    return first_holder(place, @stride, @length, @generator.period(@seed))
+  }
+
+  // On a tail, it's the first whose stream doesn't end too soon.
+  if @stride.is_zero() { Nat.zero() } else { steps_to_get_below(place, @length, @stride) }
 }

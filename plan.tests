@@ -1,5 +1,6 @@
+import random
 import u128 { U128 }
-import ./numbers { minus, nat, two_to_the }
+import ./numbers { Convertible, minus, nat, two_to_the }
 import ./plain_lcg { TinyLcg, every_tiny_lcg }
 import ./u256 { U256 }
 
@@ -15,6 +16,10 @@ fn expect_most<W: Word>(generator: Lcg<W>, seed: W, stride: Nat, length: Nat, mo
     expect Plan.new(generator, seed, workers, stride, length) fails :too_many_workers(limit)
       and limit == most
   }
+}
+
+fn origin(worker: Int, position: Int) -> Origin {
+  Origin { worker: nat(worker), position: nat(position) }
 }
 
 fn small() -> Lcg<u64> { Lcg<u64>.new(5, 1, bits: 4) }
@@ -37,6 +42,14 @@ fn plain_streams(tiny: TinyLcg, seed: u64, stride: Size, length: Size) -> List<L
   }
 }
 
+fn plain_origin(streams: [List<u64>], state: u64) -> Origin? {
+  for worker, states in streams {
+    if states.find(state) is some(position) { return origin(worker, position) }
+  }
+
+  none
+}
+
 fn expect_plain_plan(tiny: TinyLcg, seed: u64, stride: Size, length: Size) {
   generator = Lcg.new(tiny.multiplier, tiny.increment, tiny.bits)
   streams = plain_streams(tiny, seed, stride, length)
@@ -45,6 +58,13 @@ fn expect_plain_plan(tiny: TinyLcg, seed: u64, stride: Size, length: Size) {
   plan = plan_of(generator, seed, streams.size, stride, length)
   for worker, states in streams {
     expect plan.stream(nat(worker)) == Stream.new(states[0], u64(length))
+  }
+
+  for workers in [streams.size / 2, streams.size] {
+    traced = plan_of(generator, seed, workers, stride, length)
+    for state in tiny.states() {
+      expect traced.trace(state) == plain_origin(streams[..workers], state)
+    }
   }
 }
 
@@ -87,11 +107,13 @@ test "any number of workers can have empty streams" {
   workers = nat(10).pow(30)
   plan = Plan.new(each(doubling(), small()), 1, workers, stride: nat(0), length: nat(0))
   expect plan.stream(minus(workers, nat(1))) == Stream<u64>.new(1, 0)
+  expect plan.trace(1) is none
 }
 
 test "a plan may have no workers" {
   plan = plan_of(each(doubling(), small()), 1, workers: 0, stride: each(0, 1), length: 5)
   expect plan.stream(nat(0)) fails NoSuchWorker { .. }
+  expect plan.trace(1) is none
 }
 
 test "a seed that doesn't fit is refused, whatever the counts are" {
@@ -120,6 +142,7 @@ test "a billion particles fit if their streams are short enough" {
 
   plan = plan_of(particle_code(), seed, 1_000_000_000, stride, length: 1000)
   expect plan.stream(nat(999_999_999)).start == 130197113016177
+  expect plan.trace(187438447885837) == origin(999_999_999, 777)
 }
 
 test "PCG has room for 100,000 streams of a trillion states" {
@@ -135,4 +158,71 @@ test "workers can share out the longest cycles exactly" {
 
   wide = Lcg.new(U128 { low: 5 }, U128 { low: 1 }, bits: 128)
   expect_most(wide, U128 {}, stride: two_to_the(500).add(nat(4)), length: nat(4), most: half.shr(2))
+}
+
+test "a state is traced to its worker, if the plan has that worker" {
+  expect plan_of(small(), 0, workers: 8, stride: 6, length: 2).trace(15) == origin(3, 1)
+  expect plan_of(small(), 0, workers: 3, stride: 6, length: 2).trace(15) is none
+}
+
+test "the end of a tail is traced to the worker that reaches it, even from beyond it" {
+  plan = plan_of(doubling(), 1, workers: 3, stride: 3, length: 3)
+  expect plan.trace(0) == origin(2, 2)
+  expect plan.trace(3) is none
+  expect Plan.new(doubling(), 1, nat(2), two_to_the(1000), nat(8)).trace(0) == origin(1, 0)
+}
+
+test "a state that doesn't fit can't be traced, even in an empty plan" {
+  expect plan_of(small(), 0, workers: 8, stride: 6, length: 2).trace(16) fails :state_too_wide
+  expect plan_of(each(doubling(), small()), 0, 0, 0, 0).trace(256) fails :state_too_wide
+}
+
+test "the last state of the longest cycle is the last worker's last" {
+  (zero, half) = (U256.from_u64(0), two_to_the(128))
+  last = minus(half, nat(1))
+  expect Plan.new(widest(), zero, half, half, half).trace(widest().jump(zero, -1))
+    == Origin { worker: last, position: last }
+}
+
+fn number_below(edit rng: random.Rng, bound: Nat) -> Nat {
+  counts.divide(Nat.from_bytes(rng.bytes(48)), bound).remainder
+}
+
+// The stride is as wide as the state, so the streams go round the cycle a great many times.
+fn expect_full_plan<W: Word + Convertible>(edit rng: random.Rng, bits: Size) {
+  size = two_to_the(bits)
+  multiplier = number_below(edit rng, size.shr(1)).shl(1).add(nat(1))
+  increment = number_below(edit rng, size)
+  generator = Lcg.new(W.low_bits_of(multiplier), W.low_bits_of(increment), bits)
+  seed = W.low_bits_of(number_below(edit rng, size))
+  stride = number_below(edit rng, size)
+  length = number_below(edit rng, two_to_the(rng.below(bits))).add(nat(1))
+
+  var most = nat(0)
+  _ = Plan.new(generator, seed, size.add(nat(1)), stride, length) catch refusal {
+    if refusal is :too_many_workers(limit) { most = limit }
+  }
+
+  plan = Plan.new(generator, seed, most, stride, length)
+  next = Stream { start: generator.jump_far(seed, most.mul(stride).to_integer()), length }
+  expect generator.compare_streams(plan.stream(nat(0)), next) is :overlapping(_)
+
+  for worker in [minus(most, nat(1)), number_below(edit rng, most)] {
+    stream = plan.stream(worker)
+    expect worker.is_zero() or generator.compare_streams(plan.stream(nat(0)), stream) == :separate
+
+    steps = number_below(edit rng, length)
+    position = counts.divide(steps, generator.period(seed)).remainder
+    expect plan.trace(generator.jump_far(stream.start, steps.to_integer()))
+      == Origin { worker, position }
+  }
+}
+
+test "at every width, the fullest plan leaves no room, and its states trace back" {
+  var rng = random.new(1)
+  for bits in 1..=256 {
+    if bits <= 64 { expect_full_plan<u64>(edit rng, bits) }
+    if bits <= 128 { expect_full_plan<U128>(edit rng, bits) }
+    expect_full_plan<U256>(edit rng, bits)
+  }
 }
