@@ -20,6 +20,13 @@ pub type Verdict = separate | overlapping(Meeting)
 // takes each of them to get there.
 pub data Meeting { first: Nat, second: Nat }
 
+// How one stream of a list stands to all the others.
+pub type Finding = separate | overlapping(Overlap)
+
+// The earliest position in a stream whose state is in another, the lowest-numbered other stream
+// that holds that state, and the state's earliest position there.
+pub data Overlap { position: Nat, other: Size, other_position: Nat }
+
 // Whether none of the first stream's first `count` states is in the second, for use in claims.
 pub spec fn are_apart<W: Word>(
   rule: Recurrence,

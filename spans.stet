@@ -1,0 +1,93 @@
+// Finds the overlaps among many streams on cycles, once each has been given its place on a line.
+//
+// Every cycle has a stretch of the line to itself, where it's laid out twice in a row, so that a
+// stream which wraps round is still one span. One stream can only enter another through its start.
+// So a stream's earliest shared state is its own start, if another stream holds that, and otherwise
+// the next start that it comes to.
+
+import big { Nat }
+import ./counts { difference, is_less }
+import ./streams { Finding, Overlap }
+
+// A stream holds the places from `start` up to `end`, which is at most a period further on. Its
+// first state is also at `start_again`, in the cycle's second round.
+internal data Span { start: Nat, end: Nat, start_again: Nat }
+
+// A place where the first state of a stream is.
+type Mark { place: Nat, stream: Size }
+
+internal fn check_spans(spans: [Span]) -> List<Finding> {
+  marks = marks_in_order(spans)
+  var findings = held_starts(spans, marks)
+  for stream, span in spans {
+    if findings[stream] is :separate { findings[stream] = next_start(span, marks) }
+  }
+
+  findings
+}
+
+// An empty stream has no marks.
+fn marks_in_order(spans: [Span]) -> List<Mark> {
+  var marks = List<Mark>()
+  for stream, span in spans {
+    if not is_less(span.start, span.end) { continue }
+    marks.push(Mark { place: span.start, stream })
+    marks.push(Mark { place: span.start_again, stream })
+  }
+
+  marks.sort_with(comes_before)
+  marks
+}
+
+fn comes_before(a: Mark, b: Mark) -> Bool {
+  order = a.place.compare(b.place)
+  order < 0 or (order == 0 and a.stream < b.stream)
+}
+
+// Finds the lowest-numbered other stream that holds each stream's start. The streams take turns,
+// and each closes the marks that it holds, so that later ones don't spend time on them.
+fn held_starts(spans: [Span], marks: [Mark]) -> List<Finding> {
+  var findings = List.filled(spans.size, Finding.separate)
+  var links = List.filled_by(marks.size + 1, at => at)
+  for holder, span in spans {
+    var at = first_open(edit links, marks.partition_point(mark => is_less(mark.place, span.start)))
+    while at < marks.size and is_less(marks[at].place, span.end) {
+      mark = marks[at]
+      if mark.stream != holder {
+        links[at] = at + 1
+        if findings[mark.stream] is :separate {
+          other_position = difference(mark.place, span.start)
+          findings[mark.stream] =
+            :overlapping(Overlap { position: Nat.zero(), other: holder, other_position })
+        }
+      }
+
+      at = first_open(edit links, at + 1)
+    }
+  }
+
+  findings
+}
+
+// An open mark links to itself, and a closed one to a later mark, with none that's open in between.
+// Each search halves the path that it follows, which keeps the total time near linear.
+fn first_open(edit links: [Int], from: Int) -> Int {
+  var at = from
+  while links[at] != at {
+    links[at] = links[links[at]]
+    at = links[at]
+  }
+
+  at
+}
+
+// The finding for a stream whose start no other holds. The only others that hold the next start
+// are then those that begin there, and the lowest-numbered has the first mark.
+fn next_start(span: Span, marks: [Mark]) -> Finding {
+  at = marks.partition_point(mark => not is_less(span.start, mark.place))
+  next = marks.get(at) else return :separate
+  if not is_less(next.place, span.end) { return :separate }
+
+  position = difference(next.place, span.start)
+  :overlapping(Overlap { position, other: next.stream, other_position: Nat.zero() })
+}
