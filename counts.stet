@@ -6,6 +6,10 @@ internal fn one() -> Nat { Nat.from_u64(1) }
 
 internal fn is_less(a: Nat, b: Nat) -> Bool { a.compare(b) < 0 }
 
+internal fn smaller(a: Nat, b: Nat) -> Nat {
+  if is_less(a, b) { a } else { b }
+}
+
 internal fn larger(a: Nat, b: Nat) -> Nat {
   if is_less(a, b) { b } else { a }
 }

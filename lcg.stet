@@ -5,14 +5,16 @@
 // bit that's set in its count. The arithmetic runs at the word's full width, and only the answer is
 // cut down to `bits`, since high bits never affect lower ones.
 
-part distance, proofs/distance, proofs/lcg
+part distance, lists, proofs/distance, proofs/lcg
 
 import big { Integer, Nat }
 import masks
+import ./counts { is_less, smaller }
 import ./problems { BadRecipe, Refusal }
 import ./proofs/cycles
 import ./proofs/twos { twos, twos_of_fewer, twos_of_remainders, twos_of_small }
 import ./recurrence { Recurrence, Steps }
+import ./spans { Span }
 import ./streams { Meeting, Stream, Verdict, are_apart, is_same_state }
 import ./word { Word }
 
@@ -63,14 +65,7 @@ pub fn Lcg.new(multiplier: W, increment: W, bits: Int) -> Lcg<W> fails BadRecipe
   claim never panics
 
   if not (1 <= bits <= W.width) { fail :bad_width(W.width) }
-  var mask = W.from_u64(0)
-  for bit in 0..bits {
-    invariant mask.number() == pow2(bit) - 1
-
-    proof pow2_grows(bit + 1, W.width)
-    mask = mask.multiply_add(W.from_u64(2), W.from_u64(1))
-  }
-
+  mask = low_mask<W>(bits)
   proof {
     fits_if_unmasked(multiplier, mask, bits)
     fits_if_unmasked(increment, mask, bits)
@@ -82,6 +77,21 @@ pub fn Lcg.new(multiplier: W, increment: W, bits: Int) -> Lcg<W> fails BadRecipe
   ahead = squares(Leap { multiplier, increment }, bits)
   behind = if multiplier.is_odd() { inverses(ahead) } else { [] }
   Lcg { multiplier, increment, bits, mask, ahead, behind }
+}
+
+fn low_mask<W: Word>(bits: Int) -> W {
+  proved require 0 <= bits <= W.width
+  claim result.number() == pow2(bits) - 1
+
+  var mask = W.from_u64(0)
+  for bit in 0..bits {
+    invariant mask.number() == pow2(bit) - 1
+
+    proof pow2_grows(bit + 1, W.width)
+    mask = mask.multiply_add(W.from_u64(2), W.from_u64(1))
+  }
+
+  mask
 }
 
 fn squares<W: Word>(step: Leap<W>, bits: Size) -> List<Leap<W>> {

@@ -128,6 +128,24 @@ test "every distance and period of every tiny generator is what a walk finds" {
   }
 }
 
+test "a span starts at its place on its cycle, and no two cycles share a stretch of the line" {
+  for tiny in every_tiny_lcg(5).filter(tiny => tiny.multiplier % 2 == 1) {
+    generator = tiny.fast()
+    spans = tiny.states().map(start => generator.span_of(Stream.new(start, 1000)))
+    for start, span in spans {
+      cycle = tiny.walk(u64(start), spans.size)
+      expect generator.home(u64(start)) == cycle.min()
+      expect span.end == span.start.add(generator.period(u64(start)))
+
+      for state, other in spans {
+        held = [other.start, other.start_again].filter(place => is_less(place, span.end))
+        expect held.filter_map(place => place.checked_sub(span.start)).first()
+          == cycle.find(u64(state)).map(nat)
+      }
+    }
+  }
+}
+
 test "a trillion steps are measured, and so is the long way round" {
   later = pcg32().jump(42, 1_000_000_000_000)
   expect pcg32().distance(42, later) == nat(1_000_000_000_000)

@@ -2,6 +2,7 @@
 
 part proofs/word
 
+import big { Nat }
 import u128 { U128 }
 import ./proofs/twos { twos, twos_of_fewer, twos_of_power, twos_of_product, twos_of_sum }
 import ./u256 { U256 }
@@ -23,6 +24,9 @@ pub trait Word: Plain + Equal {
 
   internal from_u64(number: u64) -> Self
     claim result.number() == number
+
+  internal to_big(self) -> Nat
+    claim result.value() == @number()
 
   internal is_odd(self) -> Bool
     claim result == (@number() % 2 == 1)
@@ -50,6 +54,8 @@ pub u64 is Word {
   spec fn is_same(self, other: u64) -> Bool { self == other }
 
   inline fn from_u64(number: u64) -> u64 { number }
+
+  fn to_big(self) -> Nat { Nat.from_u64(self) }
 
   inline fn is_odd(self) -> Bool { self & 1 == 1 }
 
@@ -83,6 +89,8 @@ pub U128 is Word {
   spec fn is_same(self, other: U128) -> Bool { self == other }
 
   inline fn from_u64(number: u64) -> U128 { U128 { low: number } }
+
+  fn to_big(self) -> Nat { Nat.from_limbs([@low, @high]) }
 
   inline fn is_odd(self) -> Bool { @low & 1 == 1 }
 
@@ -123,6 +131,8 @@ pub U256 is Word {
   spec fn is_same(self, other: U256) -> Bool { self == other }
 
   inline fn from_u64(number: u64) -> U256 { U256 { limbs: [number, 0, 0, 0] } }
+
+  fn to_big(self) -> Nat { @to_nat() }
 
   inline fn is_odd(self) -> Bool { @limbs[0] & 1 == 1 }
 
