@@ -4,6 +4,8 @@ import big { Nat }
 
 internal fn one() -> Nat { Nat.from_u64(1) }
 
+internal fn to_int(count: Nat) -> Int { Int(count.to_u64() else panic("the count is small")) }
+
 internal fn is_less(a: Nat, b: Nat) -> Bool { a.compare(b) < 0 }
 
 internal fn smaller(a: Nat, b: Nat) -> Nat {

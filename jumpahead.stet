@@ -26,6 +26,8 @@ pub type Steps = recurrence.Steps
 pub type Stream<W: Word> = streams.Stream<W>
 pub type Verdict = streams.Verdict
 pub type Meeting = streams.Meeting
+pub type Finding = streams.Finding
+pub type Overlap = streams.Overlap
 
 // Evenly spaced streams of an Lcg, for any number of workers.
 pub type Plan<W: Word> = plan.Plan<W>
@@ -41,5 +43,6 @@ pub type ShiftRecipe = shift_recipe.ShiftRecipe
 
 pub type BadRecipe = problems.BadRecipe
 pub type Refusal = problems.Refusal
+pub type BadStream = problems.BadStream
 pub type BadPlan = problems.BadPlan
 pub type NoSuchWorker = problems.NoSuchWorker

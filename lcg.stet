@@ -9,13 +9,13 @@ part distance, lists, proofs/distance, proofs/lcg
 
 import big { Integer, Nat }
 import masks
-import ./counts { is_less, smaller }
-import ./problems { BadRecipe, Refusal }
+import ./counts { is_less, one, smaller, to_int }
+import ./problems { BadRecipe, BadStream, Refusal }
 import ./proofs/cycles
 import ./proofs/twos { twos, twos_of_fewer, twos_of_remainders, twos_of_small }
 import ./recurrence { Recurrence, Steps }
-import ./spans { Span }
-import ./streams { Meeting, Stream, Verdict, are_apart, is_same_state }
+import ./spans { Span, check_spans }
+import ./streams { Finding, Meeting, Overlap, Stream, Verdict, are_apart, is_same_state }
 import ./word { Word }
 
 // Some number of steps, taken as one.

@@ -43,6 +43,15 @@ Refusal is Shown {
   }
 }
 
+// A list can't be checked. This holds the number of the first stream whose start doesn't fit.
+pub data BadStream { number: Size }
+
+BadStream is Shown {
+  fn text(self) -> Text {
+    "the start of stream {@number} has more bits than the generator"
+  }
+}
+
 // Why a plan can't be made.
 pub type BadPlan =
   | seed_too_wide

@@ -12,6 +12,7 @@ test "a message says what to mend" {
   expect "{Refusal.state_too_wide}" == "the state has more bits than the generator"
   expect "{Refusal.wrong_word_count(1)}" == "the state has to have 1 word"
   expect "{Refusal.wrong_word_count(4)}" == "the state has to have 4 words"
+  expect "{BadStream { number: 2 }}" == "the start of stream 2 has more bits than the generator"
   expect "{BadPlan.seed_too_wide}" == "the seed has more bits than the generator"
   expect "{BadPlan.too_many_workers(nat(8))}"
     == "two workers would share a state, so there can be at most 8"

@@ -11,7 +11,7 @@ must not panic
 
 // An unsigned number of `width` bits: a u64, a U128 or a U256. Its functions are internal so
 // that there are no others, since a distance has room for only 256 bits.
-pub trait Word: Plain + Equal {
+pub trait Word: Plain + Equal + Key {
   const width: Int
 
   // The number that this stands for, for use in claims.
