@@ -1,7 +1,7 @@
 // Times the package's calls, on small generators and on the largest in common use.
 
 import big { Nat }
-import jumpahead { Lcg, Operation, Stream, U256, Word, Xorshift }
+import jumpahead { Lcg, Operation, Plan, Stream, U256, Word, Xorshift }
 import random
 import u128 { U128 }
 import extra/timing
@@ -31,6 +31,22 @@ fn time_lcg<W: Word>(edit bench: timing.Bench, multiplier: W, start: W) {
   bench.time("{name} streams", timing.inputs(ends), end => {
     generator.compare_streams(first, Stream.new(end, 1_000_000_000_000))
   })
+}
+
+fn time_workers<W: Word>(edit bench: timing.Bench, multiplier: W, seed: W) {
+  name = "lcg{W.width}"
+  generator = Lcg.new(multiplier, seed, W.width)
+  (workers, length) = (Nat.from_u64(100_000), Nat.from_u64(1_000_000))
+  strides = long_counts(W.width).map(count => count.magnitude)
+  plan = Plan.new(generator, seed, workers, strides[0], length)
+  streams = List.filled_by(100_000, worker => plan.stream(Nat.from_u64(u64(worker))))
+
+  bench.time("{name} plan", timing.inputs(strides), stride => {
+    Plan.new(generator, seed, workers, stride, length).workers
+  })
+
+  bench.time("{name} trace", timing.inputs(streams), stream => plan.trace(stream.start))
+  bench.time("{name} list", timing.inputs([streams]), list => generator.check_streams(list))
 }
 
 // Marsaglia's xorshift for 64-bit words, which moves each word down and makes a new last one.
@@ -67,6 +83,10 @@ fn main() {
     time_lcg(edit bench, limb, u64(1))
     time_lcg(edit bench, U128 { high: limb, low: limb }, U128 { low: 1 })
     time_lcg(edit bench, U256 { limbs: [limb; 4] }, U256.from_u64(1))
+
+    time_workers(edit bench, limb, u64(1))
+    time_workers(edit bench, U128 { high: limb, low: limb }, U128 { low: 1 })
+    time_workers(edit bench, U256 { limbs: [limb; 4] }, U256.from_u64(1))
 
     time_xorshift(edit bench, 1, 13, 7, 17)
     time_xorshift(edit bench, 4, 23, 17, 26)

@@ -1,0 +1,89 @@
+// Holds lists and plans to the times that they promise, on the inputs that are hardest for them.
+
+import big { Nat }
+import jumpahead { Finding, Lcg, Plan, Stream, U256 }
+import random
+
+const count = 100_000
+const longest = u64.max_value()
+
+type Failed { reason: Text }
+
+Failed is Shown {
+  fn text(self) -> Text { @reason }
+}
+
+fn expect_quick(name: Str, limit: Duration, is_right: fn() -> Bool) {
+  began = Clock.monotonic()
+  if not is_right() { fail Failed { reason: "{name}: the answer is wrong" } }
+  taken = Clock.monotonic() - began
+  Console.print("{name}: {taken.ms()} ms")
+  if taken > limit { fail Failed { reason: "{name}: took over {limit}" } }
+}
+
+fn time_list(name: Str, generator: Lcg<u64>, streams: [Stream<u64>], separate: Int) {
+  expect_quick(name, 5s, () => {
+    findings = generator.check_streams(streams) catch _ { return false }
+    findings.count(finding => finding == Finding.separate) == separate
+  })
+}
+
+fn streams_by(stream: fn(u64) -> Stream<u64>) -> List<Stream<u64>> {
+  List.filled_by(count, number => stream(u64(number)))
+}
+
+fn time_lists() {
+  var rng = random.new(1)
+  short = streams_by(_ => Stream.new(rng.next(), 10))
+  endless = streams_by(_ => Stream.new(rng.next(), longest))
+  equal = streams_by(_ => Stream<u64>.new(7, longest))
+
+  pcg = Lcg<u64>.new(6364136223846793005, 1442695040888963407, bits: 64)
+  time_list("short streams", pcg, short, separate: count)
+  time_list("streams that all hold each other", pcg, endless, separate: 0)
+  time_list("equal streams", pcg, equal, separate: 0)
+
+  counter = Lcg<u64>.new(1, 1, bits: 64)
+  time_list("outermost first", counter, streams_by(k => Stream.new(k, 2 * (count - k))), 0)
+  time_list("innermost first", counter, streams_by(k => Stream.new(count - k, 2 * k + 1)), 0)
+  time_list("a cycle for each", Lcg<u64>.new(1, 1 << 60, bits: 64), endless, separate: count)
+  time_list("cycles of two", Lcg<u64>.new(longest, 1, bits: 64), endless, separate: count)
+
+  // Doubling has the longest tails, and leaves states that differ only in their top bits.
+  doubling = Lcg<u64>.new(2, 0, bits: 64)
+  time_list("whole tails", doubling, endless, separate: 0)
+  time_list("equal tails", doubling, equal, separate: 0)
+}
+
+fn time_plan(name: Str, workers: Nat, stride: Nat, length: Nat) {
+  generator = Lcg.new(U256.from_u64(5), U256.from_u64(1), bits: 256)
+  last = workers.checked_sub(Nat.from_u64(1)) else panic("there are workers")
+  expect_quick(name, 500ms, () => {
+    {
+      plan = Plan.new(generator, U256.from_u64(0), workers, stride, length)
+      plan.trace(plan.stream(last).start)?.worker == last
+    } catch _ {
+      false
+    }
+  })
+}
+
+fn time_plans() {
+  one = Nat.from_u64(1)
+  time_plan("a worker for every state", one.shl(256), stride: one, length: one)
+  time_plan(
+    "a stride of 100,000 bits",
+    one.shl(256),
+    stride: Nat.from_u64(3).pow(63_093),
+    length: one,
+  )
+
+  // The golden ratio's share of the cycle takes the most rounds to search.
+  golden = Nat.from_u64(5).shl(510).sqrt().checked_sub(one.shl(255)) else panic("it's over half")
+  time_plan("a golden stride", one.shl(200), stride: golden, length: one.shl(32))
+}
+
+fn main() {
+  time_lists()
+  time_plans()
+}
