@@ -1,6 +1,6 @@
 # jumpahead
 
-A Stet package that moves simple random generators forward or backward by any number of steps, and measures how far apart two congruential states are. Use it to skip to the draw where a bug appeared, or to check that two workers' streams don't overlap.
+A Stet package that moves simple random generators forward or backward by any number of steps, and measures how far apart two congruential states are. Use it to skip to the draw where a bug appeared, to lay out streams for many workers, or to check that their streams don't overlap.
 
 Add it with `stet add PATH me/jumpahead`. demo/main.stet is a whole program that uses it, which `stet run demo/main.stet` runs.
 
@@ -26,6 +26,66 @@ test "a trillion draws of PCG" {
 ```
 
 A stream is its start and the states after it, `length` in all. Both streams have to come from the same recipe.
+
+## Many workers
+
+These work for any multiply-and-add generator. Streams, workers and positions are numbered from 0, and a stream that only repeats its own states overlaps nothing.
+
+**Check a list.** Each stream is `:separate` from all the others, or has an `Overlap`: the earliest position in it whose state is in another stream, the lowest-numbered other stream that holds that state, and the state's earliest position there.
+
+```stet
+import big { Nat }
+import me/jumpahead { Lcg, Overlap, Stream }
+
+test "the last stream wraps round into the first" {
+  // From 0, this runs 0, 1, 6, 15, 12, 13, 2, 11, 8, 9, 14, 7, 4, 5, 10, 3, and then 0 again.
+  small = Lcg<u64>.new(multiplier: 5, increment: 1, bits: 4)
+  streams = [Stream<u64>.new(0, 4), Stream<u64>.new(12, 4), Stream<u64>.new(8, 9)]
+  expect small.check_streams(streams) == [
+    :overlapping(Overlap { position: Nat.zero(), other: 2, other_position: Nat.from_u64(8) }),
+    :separate,
+    :overlapping(Overlap { position: Nat.from_u64(8), other: 0, other_position: Nat.zero() }),
+  ]
+}
+```
+
+**Make a plan.** Worker k's stream starts k strides after the seed. A plan is refused if two workers would share a state, and the refusal gives the most that would fit. Streams may run past the end of the cycle, if they fall in the gaps between earlier ones.
+
+```stet
+import big { Nat }
+import me/jumpahead { Lcg, Plan }
+
+test "a stream for each of a billion particles" {
+  generator = Lcg<u64>.new(multiplier: 19073486328125, increment: 0, bits: 48)
+  seed: u64 = 19073486328125
+  (workers, stride) = (Nat.from_u64(1_000_000_000), Nat.from_u64(152917))
+
+  plan = Plan.new(generator, seed, workers, stride, length: Nat.from_u64(1000))
+  expect plan.stream(Nat.from_u64(999_999_999)).start == 130197113016177
+
+  expect Plan.new(generator, seed, workers, stride, length: stride) fails :too_many_workers(most)
+    and most == Nat.from_u64(460176070)
+}
+```
+
+**Trace a state.** A plan says which worker's stream holds a state, and its earliest position there.
+
+```stet
+import big { Nat }
+import me/jumpahead { Lcg, Origin, Plan }
+
+test "a state from a crash log leads to its worker" {
+  pcg = Lcg<u64>.new(multiplier: 6364136223846793005, increment: 1442695040888963407, bits: 64)
+  trillion = Nat.from_u64(1_000_000_000_000)
+  plan = Plan.new(pcg, seed: 42, workers: Nat.from_u64(100_000), stride: trillion, length: trillion)
+
+  expect plan.trace(14221423350638679266)
+    == Origin { worker: Nat.zero(), position: Nat.from_u64(999_999_999_000) }
+  expect plan.trace(16073327331219484714)
+    == Origin { worker: Nat.from_u64(99_999), position: Nat.zero() }
+  expect plan.trace(7) is none
+}
+```
 
 ## Shift-and-xor generators
 
@@ -59,8 +119,12 @@ test "xorshift32 comes full circle" {
 | `distance(start, end)` | Lcg | The fewest steps forward from one to the other, or none if it never gets there. |
 | `period(state)` | Lcg | The length of the cycle that the state is on, or ends up on. If the step can be inverted, a longer stream repeats itself. If it can't, the period is 1, but up to `bits` other states come first. |
 | `compare_streams(first, second)` | Lcg | `:separate`, or `:overlapping` with the position in each stream of the first one's earliest shared state. |
+| `check_streams(streams)` | Lcg | A `Finding` for each stream, in order: `:separate`, or `:overlapping` with an `Overlap`. |
+| `Plan.new(generator, seed, workers, stride, length)` | Plan | A plan whose workers share no state. The three counts are `Nat`s, of any size. |
+| `stream(worker)` | Plan | That worker's stream. |
+| `trace(state)` | Plan | The state's `Origin`, or none if it's in no worker's stream. |
 
-`new` fails with a `BadRecipe`. The other calls fail with a `Refusal` if a state doesn't fit the generator, or if a jump is backward and the step can't be inverted. The package works on states, so scrambling a state into an output is left to you.
+A generator's `new` fails with a `BadRecipe`, and `Plan.new` with a `BadPlan`, which is `:seed_too_wide` or `:too_many_workers`. `check_streams` fails with a `BadStream`, which has the number of the first stream whose start doesn't fit, and `stream` fails with `NoSuchWorker`. The other calls fail with a `Refusal` if a state doesn't fit the generator, or if a jump is backward and the step can't be inverted. The package works on states, so scrambling a state into an output is left to you.
 
 ## Speed
 
@@ -75,6 +139,14 @@ These times are from bench/main.stet, on one core of a recent Xeon. Make a gener
 | 256-bit Xorshift | 0.14 ms | 6 µs | 12 µs | |
 | 1,024-bit Xorshift | 3.5 ms | 51 µs | 0.36 ms | |
 | 4,096-bit Xorshift | 84 ms | 1.6 ms | 58 ms | |
+
+| Generator | `Plan.new` | `trace` | `check_streams`, of 100,000 |
+|-|-|-|-|
+| 64-bit Lcg | 5 µs | 2.5 µs | 0.2 s |
+| 128-bit Lcg | 13 µs | 3 µs | 0.2 s |
+| 256-bit Lcg | 30 µs | 5 µs | 0.35 s |
+
+Checking n streams takes time that grows as n log n, and memory that grows as n, however they overlap. A plan keeps only its generator and the numbers that it was made from, and no call on it takes much over a millisecond, even with 2^256 workers.
 
 Making an Xorshift with n bits of state needs about n²/4 bytes, whatever the width of its words, and time that can grow as n³. The time depends on the recipe too: the Mersenne Twister takes 0.2 s, and WELL19937a, which is the same size, takes over half a minute. A recipe that's too large for the machine isn't refused, so the program runs out of memory.
 
@@ -102,5 +174,7 @@ The claims compare the package with two plain descriptions that take one step at
 - **Which failure names a bad recipe or a state that doesn't fit,** and every failure's message.
 - **That the two plain descriptions are what real generators do.** The tests compare the package with separate plain versions, and with known outputs of Java's generator, RANDU, Marsaglia's xorshifts, xoshiro256 and the Mersenne Twister.
 - **The memory that an Xorshift needs.** The tests hold it under n²/2 bytes, at every width of word for 2,048 bits of state, and in one-bit words for 9,689.
+- **Lists and plans,** against single steps on small generators, and against `compare_streams` at every width.
+- **That lists and plans are quick.** test/scale.stet allows 5 s for each of nine hard lists of 100,000 64-bit streams, and half a second to make, ask and trace each of three huge 256-bit plans.
 
-Time isn't proved or tested. The figures above were measured by hand.
+No other time is proved or tested. The figures above were measured by hand.
