@@ -50,6 +50,8 @@ fn most_workers<W: Word>(generator: Lcg<W>, seed: W, stride: Nat, length: Nat) -
 // Two workers share a state exactly if worker 0 shares one with the worker that's as far from it.
 // That's when the other's stream, made longer by length - 1, holds worker 0's last state.
 fn most_on_cycle(stride: Nat, length: Nat, period: Nat) -> Nat? {
+  proved require length.value() > 0 and period.value() > 0
+
   last = difference(length, one())
 
   // The search begins at worker 1, so places are counted from its start.
