@@ -9,6 +9,7 @@ import ./problems
 import ./recurrence
 import ./shift_recipe
 import ./shifts
+import ./spacing
 import ./streams
 import ./u256
 import ./word
@@ -32,6 +33,9 @@ pub type Overlap = streams.Overlap
 // Evenly spaced streams of an Lcg, for any number of workers.
 pub type Plan<W: Word> = plan.Plan<W>
 pub type Origin = plan.Origin
+
+// What the claims about a Plan compare it with.
+pub type Spacing = spacing.Spacing
 
 // A shift-and-xor generator, whose state is any number of words.
 pub type Xorshift = xorshift.Xorshift

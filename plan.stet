@@ -2,12 +2,17 @@
 //
 // A plan keeps only the numbers that it was made from, and works out each stream when it's asked.
 
+part proofs/plan
+
 import big { Nat }
-import ./counts { difference, is_less, one, steps_to_get_below }
+import ./counts { difference, gets_below, is_less, one, steps_to_get_below }
 import ./lcg { Lcg }
 import ./problems { BadPlan, NoSuchWorker, Refusal }
+import ./proofs/cycles
+import ./recurrence { Recurrence, Steps }
+import ./spacing { Spacing }
 import ./streams { Stream }
-import ./strides { first_holder }
+import ./strides { Search, first_holder, offset_counts_steps }
 import ./word { Word }
 
 pub type Plan<W: Word> {
@@ -17,40 +22,74 @@ pub type Plan<W: Word> {
   pub readonly stride: Nat,
   pub readonly length: Nat,
 }
+  claim @generator.is_state(@seed)
+  claim @spacing().has_room(@workers.value())  // No two workers share a state.
+
+// What the plan lays out, for use in claims.
+pub spec fn Plan.spacing(self) -> Spacing { spacing_of(@generator, @seed, @stride, @length) }
+
+pub spec fn spacing_of<W: Word>(generator: Lcg<W>, seed: W, stride: Nat, length: Nat) -> Spacing {
+  Spacing {
+    rule: generator.recurrence(),
+    seed: seed.number(),
+    stride: stride.value(),
+    length: length.value(),
+  }
+}
 
 // The worker whose stream holds a state, and the state's earliest position there.
 pub data Origin { worker: Nat, position: Nat }
 
 // Gives worker k the `length` states that start k * stride steps after the seed.
-pub fn Plan.new(
-  take generator: Lcg<W>,
-  seed: W,
-  take workers: Nat,
-  take stride: Nat,
-  take length: Nat,
-) -> Plan<W> fails BadPlan {
+pub fn Plan.new(generator: Lcg<W>, seed: W, workers: Nat, stride: Nat, length: Nat) -> Plan<W>
+    fails BadPlan {
+  spec asked = spacing_of(generator, seed, stride, length)
+  claim succeeds == (generator.is_state(seed) and asked.has_room(workers.value()))
+  claim (fails :seed_too_wide) == not generator.is_state(seed)
+  claim if fails :too_many_workers(most) {
+    asked.has_room(most.value()) and not asked.has_room(most.value() + 1)
+  }
+
+  claim if succeeds { result.spacing() == asked and result.workers == workers }
+  claim terminates
+  claim never panics except ["deep recursion"]
+
   limit = most_workers(generator, seed, stride, length) catch _ { fail :seed_too_wide }
+  proof limit_settles_room(asked, limit, workers.value())
   if limit is some(most) and is_less(most, workers) { fail :too_many_workers(most) }
   Plan { generator, seed, workers, stride, length }
 }
 
 // Returns none if there's no limit.
 fn most_workers<W: Word>(generator: Lcg<W>, seed: W, stride: Nat, length: Nat) -> Nat? {
+  spec asked = spacing_of(generator, seed, stride, length)
+  claim succeeds == generator.is_state(seed)
+  claim if succeeds { is_limit(asked, result) }
+
   period = generator.period(seed)
+  proof short_plans(asked)
   if length.is_zero() { return none }
   if is_less(stride, length) { return one() }
-  if generator.is_invertible() { return most_on_cycle(stride, length, period) }
+  if generator.is_invertible() {
+    most = most_on_cycle(stride, length, period)
+    proof limit_on_cycle(asked, most)
+    return most
+  }
 
   // Only the state at the end of the tail ever repeats, so just one worker may get that far.
   end = generator.jump(seed, generator.bits)
+  proof cycles.is_reached(asked.rule, asked.seed, generator.bits)
   tail = generator.distance(seed, end) else panic("a jump led there")
-  steps_to_get_below(tail, length, stride).add(one())
+  last = steps_to_get_below(tail, length, stride)
+  proof limit_on_tail(asked, tail.value(), last.value())
+  last.add(one())
 }
 
 // Two workers share a state exactly if worker 0 shares one with the worker that's as far from it.
 // That's when the other's stream, made longer by length - 1, holds worker 0's last state.
 fn most_on_cycle(stride: Nat, length: Nat, period: Nat) -> Nat? {
   proved require length.value() > 0 and period.value() > 0
+  claim is_first_clash(clash_search(stride.value(), length.value(), period.value()), result)
 
   last = difference(length, one())
 
@@ -61,11 +100,21 @@ fn most_on_cycle(stride: Nat, length: Nat, period: Nat) -> Nat? {
 
 // Returns one worker's stream. Workers are numbered from 0.
 pub fn Plan.stream(self, worker: Nat) -> Stream<W> fails NoSuchWorker {
+  claim succeeds == (worker.value() < @workers.value())
+  claim if succeeds {
+    result.start.number() == @spacing().state(worker.value(), 0) and result.length == @length
+  }
+
+  claim terminates
+  claim never panics except ["deep recursion"]
+
   if not is_less(worker, @workers) { fail NoSuchWorker { workers: @workers } }
   Stream { start: @start_of(worker), length: @length }
 }
 
 fn Plan.start_of(self, worker: Nat) -> W {
+  claim result.number() == @spacing().state(worker.value(), 0)
+
   steps = worker.mul(@stride).to_integer()
   @generator.jump_far(@seed, steps) catch _ { panic("the seed fits") }
 }

@@ -318,3 +318,64 @@ pub proof fn never_meet(rule: Recurrence, a: Int, i: Int, b: Int, j: Int) {
   steps_add(rule, b, j, rest)
   steps_add(rule, a, i, rest)
 }
+
+// The same, in terms of the difference between the counts.
+pub proof fn whole_periods_apart(rule: Recurrence, start: Int, i: Int, j: Int) {
+  require rule.multiplier % 2 == 1, start >= 0, i >= 0, j >= 0
+  claim (rule.after(start, i) == rule.after(start, j))
+    == ((i - j) % pow2(period_bits(rule, start)) == 0)
+
+  returns_at_period(rule, start, min(i, j), max(i, j) - min(i, j))
+}
+
+pub proof fn is_reached(rule: Recurrence, start: Int, steps: Int) {
+  require start >= 0, steps >= 0
+  claim not rule.never_reaches(start, rule.after(start, steps))
+
+  prove rule.after(start, Steps { count: steps }.count) == rule.after(start, steps)
+}
+
+// With an even multiplier, a state that comes round again is the one at the end of the tail.
+proof fn only_the_end_repeats(rule: Recurrence, start: Int, i: Int, j: Int) {
+  require rule.multiplier % 2 == 0, start >= 0, 0 <= i < j
+  require rule.after(start, i) == rule.after(start, j)
+  decreases max(rule.bits - i, 0)
+  claim rule.after(start, i) == rule.after(start, rule.bits)
+
+  if i >= rule.bits {
+    tail_ends(rule, start, i)
+  } else {
+    steps_add(rule, start, i, j - i)
+    steps_add(rule, start, j, j - i)
+    only_the_end_repeats(rule, start, j, 2 * j - i)
+  }
+}
+
+// Whether it takes exactly this many steps to reach the end of the tail.
+pub spec fn is_depth(rule: Recurrence, start: Int, depth: Int) -> Bool {
+  require start >= 0
+
+  rule.multiplier % 2 == 0
+    and depth >= 0
+    and rule.is_distance(start, rule.after(start, rule.bits), depth)
+}
+
+pub proof fn stays_at_the_end(rule: Recurrence, start: Int, depth: Int, steps: Int) {
+  require start >= 0, is_depth(rule, start, depth), steps >= depth
+  claim rule.after(start, steps) == rule.after(start, depth)
+
+  steps_add(rule, start, depth, steps - depth)
+  steps_add(rule, start, rule.bits, steps - depth)
+  tail_ends(rule, start, rule.bits + steps - depth)
+}
+
+pub proof fn same_place_on_tail(rule: Recurrence, start: Int, depth: Int, i: Int, j: Int) {
+  require start >= 0, is_depth(rule, start, depth), i >= 0, j >= 0
+  claim (rule.after(start, i) == rule.after(start, j)) == (min(i, depth) == min(j, depth))
+
+  stays_at_the_end(rule, start, depth, max(i, depth))
+  stays_at_the_end(rule, start, depth, max(j, depth))
+  if i != j and rule.after(start, i) == rule.after(start, j) {
+    only_the_end_repeats(rule, start, min(i, j), max(i, j))
+  }
+}

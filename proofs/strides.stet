@@ -199,3 +199,10 @@ proof fn search_ends(search: Search, here: Skip, down: Skip, up: Skip) {
     }
   }
 }
+
+// A worker is at the place after as many steps as its offset, and every period after that.
+internal proof fn offset_counts_steps(search: Search, worker: Int, steps: Int) {
+  require worker >= 0, steps >= 0
+  claim ((worker * search.stride + steps - search.place) % search.period == 0)
+    == (steps % search.period == search.offset(worker))
+}
