@@ -121,20 +121,61 @@ fn Plan.start_of(self, worker: Nat) -> W {
 
 // Says where in the plan a state is. Returns none if it's in no worker's stream.
 pub fn Plan.trace(self, state: W) -> Origin? fails Refusal {
+  spec spacing = @spacing()
+  claim succeeds == @generator.is_state(state)
+
+  // The state is where the answer says.
+  claim if succeeds and result is some(origin) {
+    origin.worker.value() < @workers.value()
+      and origin.position.value() < spacing.length
+      and spacing.state(origin.worker.value(), origin.position.value()) == state.number()
+  }
+
+  // Every state of every worker's stream names that worker, and no later position.
+  claim if succeeds {
+    every worker in 0..@workers.value() {
+      every position in 0..spacing.length {
+        if spacing.state(worker, position) == state.number() {
+          result is some(origin)
+            and origin.worker.value() == worker
+            and origin.position.value() <= position
+        }
+      }
+    }
+  }
+
+  claim terminates
+  claim never panics except ["deep recursion"]
+
+  proof holders_are_reached(spacing, @workers.value())
   place = try @generator.distance(@seed, state)
   worker = try @suspect(place)
   if not is_less(worker, @workers) { return none }
 
-  position = try @generator.distance(@start_of(worker), state)
+  distance = @generator.distance(@start_of(worker), state)
+  proof stream_is_walk(spacing, worker.value())
+  position = try distance
   if is_less(position, @length) { Origin { worker, position } } else { none }
 }
 
 // Returns the only worker that could hold the state that's `place` steps after the seed.
 fn Plan.suspect(self, place: Nat) -> Nat? fails Refusal {
+  spec spacing = @spacing()
+  spec state = spacing.rule.after(spacing.seed, place.value())
+  proved require spacing.rule.is_distance(spacing.seed, state, place.value())
+  claim succeeds
+  claim if succeeds {
+    is_only_holder(spacing, @workers.value(), place.value(), result)
+  }
+
   if @generator.is_invertible() {
-    return first_holder(place, @stride, @length, @generator.period(@seed))
+    first = first_holder(place, @stride, @length, @generator.period(@seed))
+    proof first_on_cycle_is_only(spacing, @workers.value(), place.value(), first)
+    return first
   }
 
   // On a tail, it's the first whose stream doesn't end too soon.
-  if @stride.is_zero() { Nat.zero() } else { steps_to_get_below(place, @length, @stride) }
+  first = if @stride.is_zero() { Nat.zero() } else { steps_to_get_below(place, @length, @stride) }
+  proof first_on_tail_is_only(spacing, @workers.value(), place.value(), first)
+  first
 }

@@ -336,7 +336,7 @@ pub proof fn is_reached(rule: Recurrence, start: Int, steps: Int) {
 }
 
 // With an even multiplier, a state that comes round again is the one at the end of the tail.
-proof fn only_the_end_repeats(rule: Recurrence, start: Int, i: Int, j: Int) {
+pub proof fn only_the_end_repeats(rule: Recurrence, start: Int, i: Int, j: Int) {
   require rule.multiplier % 2 == 0, start >= 0, 0 <= i < j
   require rule.after(start, i) == rule.after(start, j)
   decreases max(rule.bits - i, 0)

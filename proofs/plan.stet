@@ -1,4 +1,4 @@
-// Why a plan's limit on workers is exact.
+// Why a plan's limit on workers is exact, and why a trace finds the right worker.
 
 part of plan
 
@@ -152,4 +152,118 @@ proof fn limit_on_tail(spacing: Spacing, depth: Int, last: Int) {
   end = spacing.length - 1
   cycles.same_place_on_tail(rule, seed, depth, last * stride + end, (last + 1) * stride)
   clash_leaves_no_room(spacing, last + 2, last, end, last + 1, 0)
+}
+
+proof fn stream_is_walk(spacing: Spacing, worker: Int) {
+  require worker >= 0
+
+  spec start = spacing.state(worker, 0)
+  claim every position in 0..spacing.length {
+    spacing.state(worker, position) == spacing.rule.after(start, position)
+      and not spacing.rule.never_reaches(start, spacing.state(worker, position))
+  } by {
+    cycles.steps_add(spacing.rule, spacing.seed, worker * spacing.stride, position)
+    cycles.is_reached(spacing.rule, start, position)
+  }
+}
+
+proof fn holders_are_reached(spacing: Spacing, workers: Int) {
+  claim every worker in 0..workers {
+    every position in 0..spacing.length {
+      not spacing.rule.never_reaches(spacing.seed, spacing.state(worker, position))
+    }
+  } by {
+    cycles.is_reached(spacing.rule, spacing.seed, worker * spacing.stride + position)
+  }
+}
+
+// Whether no worker but this one holds the state that's `place` steps after the seed.
+spec fn is_only_holder(spacing: Spacing, workers: Int, place: Int, holder: Nat?) -> Bool {
+  every worker in 0..workers {
+    every position in 0..spacing.length {
+      if spacing.state(worker, position) == spacing.rule.after(spacing.seed, place) {
+        holder is some(only) and only.value() == worker
+      }
+    }
+  }
+}
+
+proof fn first_on_cycle_is_only(spacing: Spacing, workers: Int, place: Int, holder: Nat?) {
+  require spacing.rule.multiplier % 2 == 1, spacing.has_room(workers), place >= 0
+
+  spec search = Search {
+    place,
+    stride: spacing.stride,
+    length: spacing.length,
+    period: period_of(spacing),
+  }
+
+  require if holder is some(first) { search.is_holder(first.value()) }
+  require every worker: Steps {
+    if search.is_holder(worker.count) { holder is some(first) and first.value() <= worker.count }
+  }
+
+  claim is_only_holder(spacing, workers, place, holder)
+
+  (rule, seed, stride) = (spacing.rule, spacing.seed, spacing.stride)
+  prove every worker in 0..workers {
+    every position in 0..spacing.length {
+      if spacing.state(worker, position) == rule.after(seed, place) {
+        holder is some(only) and only.value() == worker
+      }
+    }
+  } by {
+    cycles.whole_periods_apart(rule, seed, worker * stride + position, place)
+    offset_counts_steps(search, worker, position)
+    prove search.is_holder(Steps { count: worker }.count)
+    if holder is some(first) and first.value() < worker {
+      offset = search.offset(first.value())
+      offset_counts_steps(search, first.value(), offset)
+      cycles.whole_periods_apart(rule, seed, first.value() * stride + offset, place)
+      clash_leaves_no_room(spacing, workers, first.value(), offset, worker, position)
+    }
+  }
+}
+
+proof fn first_on_tail_is_only(spacing: Spacing, workers: Int, place: Int, holder: Nat) {
+  spec rule = spacing.rule
+  spec first = holder.value()
+
+  require rule.multiplier % 2 == 0, spacing.has_room(workers), place >= 0
+  require rule.is_distance(spacing.seed, rule.after(spacing.seed, place), place)
+  require if spacing.stride == 0 {
+    first == 0
+  } else {
+    gets_below(place, spacing.length, spacing.stride, first)
+  }
+
+  claim is_only_holder(spacing, workers, place, holder)
+
+  (seed, stride) = (spacing.seed, spacing.stride)
+  prove every worker in 0..workers {
+    every position in 0..spacing.length {
+      if spacing.state(worker, position) == rule.after(seed, place) { first == worker }
+    }
+  } by {
+    steps = worker * stride + position
+    prove steps >= place
+    if first > worker { mul_monotonic(worker, first - 1, stride) }
+    if first < worker {
+      mul_monotonic(first, worker, stride)
+      if first * stride > place {
+        // The state comes round again, so it's the end of the tail, where both workers start.
+        cycles.only_the_end_repeats(rule, seed, place, steps)
+        cycles.stays_at_the_end(rule, seed, place, first * stride)
+      }
+
+      clash_leaves_no_room(
+        spacing,
+        workers,
+        first,
+        max(place - first * stride, 0),
+        worker,
+        position,
+      )
+    }
+  }
 }
