@@ -5,6 +5,8 @@
 // So a stream's earliest shared state is its own start, if another stream holds that, and otherwise
 // the next start that it comes to.
 
+part proofs/spans
+
 import big { Nat }
 import ./counts { difference, is_less }
 import ./streams { Finding, Overlap }
@@ -17,10 +19,20 @@ internal data Span { start: Nat, end: Nat, start_again: Nat }
 type Mark { place: Nat, stream: Size }
 
 internal fn check_spans(spans: [Span]) -> List<Finding> {
+  claim result.size == spans.size
+  claim every stream in 0..spans.size { is_right_on_line(spans, stream, result[stream]) }
+
   marks = marks_in_order(spans)
   var findings = held_starts(spans, marks)
   for stream, span in spans {
+    invariant findings.size == spans.size
+    invariant every done in 0..stream { is_right_on_line(spans, done, findings[done]) }
+    invariant every left in stream..spans.size {
+      is_holder_found(spans, left, spans.size, findings[left])
+    }
+
     if findings[stream] is :separate { findings[stream] = next_start(span, marks) }
+    proof finding_is_right(spans, marks, stream, findings[stream])
   }
 
   findings
@@ -28,8 +40,12 @@ internal fn check_spans(spans: [Span]) -> List<Finding> {
 
 // An empty stream has no marks.
 fn marks_in_order(spans: [Span]) -> List<Mark> {
+  claim are_marks(result, spans, spans.size), are_in_order(result)
+
   var marks = List<Mark>()
   for stream, span in spans {
+    invariant are_marks(marks, spans, stream)
+
     if not is_less(span.start, span.end) { continue }
     marks.push(Mark { place: span.start, stream })
     marks.push(Mark { place: span.start_again, stream })
@@ -47,11 +63,30 @@ fn comes_before(a: Mark, b: Mark) -> Bool {
 // Finds the lowest-numbered other stream that holds each stream's start. The streams take turns,
 // and each closes the marks that it holds, so that later ones don't spend time on them.
 fn held_starts(spans: [Span], marks: [Mark]) -> List<Finding> {
+  proved require are_marks(marks, spans, spans.size), are_in_order(marks)
+  claim are_holders_found(spans, spans.size, result)
+
   var findings = List.filled(spans.size, Finding.separate)
   var links = List.filled_by(marks.size + 1, at => at)
   for holder, span in spans {
+    invariant are_holders_found(spans, holder, findings)
+    invariant links.size == marks.size + 1 and are_links(links)
+    invariant every i in 0..marks.size {
+      links[i] == i or findings[marks[i].stream] is :overlapping(_)
+    }
+
     var at = first_open(edit links, marks.partition_point(mark => is_less(mark.place, span.start)))
     while at < marks.size and is_less(marks[at].place, span.end) {
+      invariant are_holders_found(spans, holder, findings)
+      invariant 0 <= at <= marks.size and links.size == marks.size + 1 and are_links(links)
+      invariant every i in 0..marks.size {
+        links[i] == i or findings[marks[i].stream] is :overlapping(_)
+      }
+
+      invariant at == marks.size or span.start.value() <= marks[at].place.value()
+      invariant every i in 0..at { is_seen(marks[i], holder, span, findings) }
+      decreases marks.size - at
+
       mark = marks[at]
       if mark.stream != holder {
         links[at] = at + 1
@@ -64,6 +99,8 @@ fn held_starts(spans: [Span], marks: [Mark]) -> List<Finding> {
 
       at = first_open(edit links, at + 1)
     }
+
+    proof turn_is_over(spans, marks, holder, at, findings)
   }
 
   findings
@@ -72,8 +109,18 @@ fn held_starts(spans: [Span], marks: [Mark]) -> List<Finding> {
 // An open mark links to itself, and a closed one to a later mark, with none that's open in between.
 // Each search halves the path that it follows, which keeps the total time near linear.
 fn first_open(edit links: [Int], from: Int) -> Int {
+  proved require 0 <= from < links.size, are_links(links)
+  claim are_links(links), from <= result < links.size
+  claim every i in 0..links.size { (links[i] == i) == ((old links)[i] == i) }
+  claim every i in from..result { links[i] != i }
+
   var at = from
   while links[at] != at {
+    invariant are_links(links) and from <= at < links.size
+    invariant every i in 0..links.size { (links[i] == i) == ((old links)[i] == i) }
+    invariant every i in from..at { links[i] != i }
+    decreases links.size - at
+
     links[at] = links[links[at]]
     at = links[at]
   }
@@ -84,6 +131,9 @@ fn first_open(edit links: [Int], from: Int) -> Int {
 // The finding for a stream whose start no other holds. The only others that hold the next start
 // are then those that begin there, and the lowest-numbered has the first mark.
 fn next_start(span: Span, marks: [Mark]) -> Finding {
+  proved require are_in_order(marks)
+  claim is_next_mark(span, marks, result)
+
   at = marks.partition_point(mark => not is_less(span.start, mark.place))
   next = marks.get(at) else return :separate
   if not is_less(next.place, span.end) { return :separate }
