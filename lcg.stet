@@ -5,17 +5,20 @@
 // bit that's set in its count. The arithmetic runs at the word's full width, and only the answer is
 // cut down to `bits`, since high bits never affect lower ones.
 
-part distance, lists, proofs/distance, proofs/lcg
+part distance, lists, proofs/distance, proofs/lcg, proofs/lists
 
 import big { Integer, Nat }
 import masks
 import ./counts { is_less, one, smaller, to_int }
 import ./problems { BadRecipe, BadStream, Refusal }
 import ./proofs/cycles
+import ./proofs/homes
 import ./proofs/twos { twos, twos_of_fewer, twos_of_remainders, twos_of_small }
 import ./recurrence { Recurrence, Steps }
-import ./spans { Span, check_spans }
-import ./streams { Finding, Meeting, Overlap, Stream, Verdict, are_apart, is_same_state }
+import ./spans { Span, check_spans, is_holder_found, is_next_start, is_right_on_line, is_unheld }
+import ./streams {
+  Finding, Meeting, Overlap, Stream, Verdict, are_apart, are_right, is_alone, is_same_state,
+}
 import ./word { Word }
 
 // Some number of steps, taken as one.

@@ -56,6 +56,59 @@ pub spec fn Verdict.is_right<W: Word>(
     and are_apart(rule, first, i, second)
 }
 
+// Whether no other stream of the list holds any of this one's first `count` states.
+pub spec fn is_alone<W: Word>(
+  rule: Recurrence,
+  streams: [Stream<W>],
+  number: Int,
+  count: Int,
+) -> Bool {
+  require 0 <= number < streams.size
+
+  every other in 0..streams.size {
+    other == number or are_apart(rule, streams[number], count, streams[other])
+  }
+}
+
+// Whether this state is nowhere in the stream, for use in claims.
+pub spec fn Stream.lacks(self, rule: Recurrence, state: Int) -> Bool {
+  every position in 0..@length.value() { rule.after(@start.number(), position) != state }
+}
+
+// Whether this is the right finding on one stream of a list, for use in claims.
+pub spec fn Finding.is_right<W: Word>(
+  self,
+  rule: Recurrence,
+  streams: [Stream<W>],
+  number: Int,
+) -> Bool {
+  opaque
+
+  require 0 <= number < streams.size
+
+  (start, length) = (streams[number].start.number(), streams[number].length.value())
+  :overlapping(Overlap { position, other, other_position }) =
+    self else return is_alone(rule, streams, number, length)
+  state = rule.after(start, position.value())
+  position.value() < length
+    and is_alone(rule, streams, number, position.value())
+    and other < streams.size
+    and other != number
+    and other_position.value() < streams[other].length.value()
+    and rule.is_distance(streams[other].start.number(), state, other_position.value())
+    and every lower in 0..other { lower == number or streams[lower].lacks(rule, state) }
+}
+
+// Whether each stream of the list has the right finding, in order.
+pub spec fn are_right<W: Word>(
+  findings: [Finding],
+  rule: Recurrence,
+  streams: [Stream<W>],
+) -> Bool {
+  findings.size == streams.size
+    and every number in 0..streams.size { findings[number].is_right(rule, streams, number) }
+}
+
 // Compares two streams on a cycle of `period` states, where the second starts `gap` steps after the
 // first.
 internal fn compare_on_cycle(
