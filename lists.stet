@@ -56,52 +56,3 @@ fn Lcg.home(self, state: W) -> W {
   (even, odd) = (state.masked(kept), @next(state).masked(kept))
   if is_less(odd.to_big(), even.to_big()) { odd } else { even }
 }
-
-// With an even multiplier, every stream runs down a tail to the one state that never changes. A
-// state's *depth* is the number of steps that it has left to go. Two streams can only share a state
-// at the same depth, so they're compared a depth at a time, from the deepest.
-fn Lcg.check_tails(self, streams: [Stream<W>]) -> List<Finding> {
-  tails = streams.map(stream => @tail_of(stream))
-  var findings = List.filled(streams.size, Finding.separate)
-  for depth in reverse 0..@bits + 1 { @check_depth(tails, depth, edit findings) }
-  findings
-}
-
-// A stream's start, and the depths of its states, which are from `deepest` down to `shallowest`.
-type Tail<W: Word> { start: W, deepest: Int, shallowest: Int }
-
-fn Lcg.tail_of(self, stream: Stream<W>) -> Tail<W> {
-  end = @state_at(stream.start, @bits)
-  depth = @distance_on_tail(stream.start, end) else panic("a jump led there")
-  states = smaller(stream.length, depth.add(one()))
-  Tail {
-    start: stream.start,
-    deepest: to_int(depth),
-    shallowest: to_int(depth) + 1 - to_int(states),
-  }
-}
-
-// Adds the overlaps of the streams that first share a state at this depth.
-fn Lcg.check_depth(self, tails: [Tail<W>], depth: Int, edit findings: [Finding]) {
-  var first_holders = Map<W, Size>()
-  for number, tail in tails {
-    if not (tail.shallowest <= depth <= tail.deepest) { continue }
-    first = first_holders.get_or_insert(@state_at(tail.start, tail.deepest - depth), number)
-    if first == number { continue }
-
-    if findings[number] is :separate { findings[number] = overlap_at(tails, depth, number, first) }
-    if findings[first] is :separate { findings[first] = overlap_at(tails, depth, first, number) }
-  }
-}
-
-fn overlap_at<W: Word>(tails: [Tail<W>], depth: Int, number: Size, other: Size) -> Finding {
-  :overlapping(Overlap {
-    position: Nat.from_u64(u64(tails[number].deepest - depth)),
-    other,
-    other_position: Nat.from_u64(u64(tails[other].deepest - depth)),
-  })
-}
-
-fn Lcg.state_at(self, start: W, position: Int) -> W {
-  @jump(start, position) catch _ { panic("the start was checked") }
-}
