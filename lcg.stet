@@ -5,7 +5,7 @@
 // bit that's set in its count. The arithmetic runs at the word's full width, and only the answer is
 // cut down to `bits`, since high bits never affect lower ones.
 
-part distance, lists, tails, proofs/distance, proofs/lcg, proofs/lists
+part distance, lists, tails, proofs/distance, proofs/lcg, proofs/lists, proofs/tails
 
 import big { Integer, Nat }
 import masks
