@@ -189,6 +189,8 @@ pub fn Lcg.jump_far(self, state: W, steps: Integer) -> W fails Refusal {
   claim terminates
   claim never panics
 
+  // A negative count isn't 0. This saves the prover a long search.
+  proof steps.magnitude.equals_by_value(Nat.zero())
   @travel(state, steps.sign() < 0, steps.magnitude.limbs)
 }
 

@@ -55,7 +55,6 @@ pub fn Plan.new(generator: Lcg<W>, seed: W, workers: Nat, stride: Nat, length: N
   claim never panics except ["deep recursion"]
 
   limit = most_workers(generator, seed, stride, length) catch _ { fail :seed_too_wide }
-  proof limit_settles_room(asked, limit, workers.value())
   if limit is some(most) and is_less(most, workers) { fail :too_many_workers(most) }
   Plan { generator, seed, workers, stride, length }
 }
@@ -78,7 +77,6 @@ fn most_workers<W: Word>(generator: Lcg<W>, seed: W, stride: Nat, length: Nat) -
 
   // Only the state at the end of the tail ever repeats, so just one worker may get that far.
   end = generator.jump(seed, generator.bits)
-  proof cycles.is_reached(asked.rule, asked.seed, generator.bits)
   tail = generator.distance(seed, end) else panic("a jump led there")
   last = steps_to_get_below(tail, length, stride)
   proof limit_on_tail(asked, tail.value(), last.value())
@@ -147,7 +145,6 @@ pub fn Plan.trace(self, state: W) -> Origin? fails Refusal {
   claim terminates
   claim never panics except ["deep recursion"]
 
-  proof holders_are_reached(spacing, @workers.value())
   place = try @generator.distance(@seed, state)
   worker = try @suspect(place)
   if not is_less(worker, @workers) { return none }

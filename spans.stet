@@ -25,14 +25,9 @@ internal fn check_spans(spans: [Span]) -> List<Finding> {
   marks = marks_in_order(spans)
   var findings = held_starts(spans, marks)
   for stream, span in spans {
-    invariant findings.size == spans.size
     invariant every done in 0..stream { is_right_on_line(spans, done, findings[done]) }
-    invariant every left in stream..spans.size {
-      is_holder_found(spans, left, spans.size, findings[left])
-    }
 
     if findings[stream] is :separate { findings[stream] = next_start(span, marks) }
-    proof finding_is_right(spans, marks, stream, findings[stream])
   }
 
   findings
@@ -116,9 +111,6 @@ fn first_open(edit links: [Int], from: Int) -> Int {
 
   var at = from
   while links[at] != at {
-    invariant are_links(links) and from <= at < links.size
-    invariant every i in 0..links.size { (links[i] == i) == ((old links)[i] == i) }
-    invariant every i in from..at { links[i] != i }
     decreases links.size - at
 
     links[at] = links[links[at]]

@@ -35,12 +35,6 @@ fn Skip.reduced(self, other: Skip, bound: Nat) -> Skip {
   claim is_reduced(result, self, other, bound.value())
 
   times = steps_to_get_below(@offset, bound, other.offset)
-  proof division_is_unique(
-    times.value() * other.offset.value(),
-    other.offset.value(),
-    times.value(),
-    0,
-  )
   Skip {
     workers: @workers.add(times.mul(other.workers)),
     offset: difference(@offset, times.mul(other.offset)),
@@ -73,6 +67,7 @@ internal fn first_holder(place: Nat, stride: Nat, length: Nat, period: Nat) -> N
 
   proof search_begins(search, here, down, up)
   loop {
+    // The skips are true ones, and every holder can still be reached by them.
     invariant search.is_at(here, down, up) and down.offset.value() > 0
     decreases down.offset.value()
 

@@ -50,7 +50,6 @@ fn Lcg.tail_of(self, stream: Stream<W>) -> Tail<W> {
   proved require not @is_invertible() and @is_state(stream.start)
   claim is_tail_of(@recurrence(), stream, result)
 
-  proof cycles.is_reached(@recurrence(), stream.start.number(), @bits)
   end = @jump(stream.start, @bits) catch _ { panic("the start was checked") }
   depth = @distance_on_tail(stream.start, end) else panic("a jump led there")
   states = smaller(stream.length, depth.add(one()))

@@ -328,13 +328,6 @@ pub proof fn whole_periods_apart(rule: Recurrence, start: Int, i: Int, j: Int) {
   returns_at_period(rule, start, min(i, j), max(i, j) - min(i, j))
 }
 
-pub proof fn is_reached(rule: Recurrence, start: Int, steps: Int) {
-  require start >= 0, steps >= 0
-  claim not rule.never_reaches(start, rule.after(start, steps))
-
-  prove rule.after(start, Steps { count: steps }.count) == rule.after(start, steps)
-}
-
 // With an even multiplier, a state that comes round again is the one at the end of the tail.
 pub proof fn only_the_end_repeats(rule: Recurrence, start: Int, i: Int, j: Int) {
   require rule.multiplier % 2 == 0, start >= 0, 0 <= i < j
@@ -364,8 +357,6 @@ pub proof fn stays_at_the_end(rule: Recurrence, start: Int, depth: Int, steps: I
   require start >= 0, is_depth(rule, start, depth), steps >= depth
   claim rule.after(start, steps) == rule.after(start, depth)
 
-  steps_add(rule, start, depth, steps - depth)
-  steps_add(rule, start, rule.bits, steps - depth)
   tail_ends(rule, start, rule.bits + steps - depth)
 }
 
@@ -374,7 +365,6 @@ pub proof fn same_place_on_tail(rule: Recurrence, start: Int, depth: Int, i: Int
   claim (rule.after(start, i) == rule.after(start, j)) == (min(i, depth) == min(j, depth))
 
   stays_at_the_end(rule, start, depth, max(i, depth))
-  stays_at_the_end(rule, start, depth, max(j, depth))
   if i != j and rule.after(start, i) == rule.after(start, j) {
     only_the_end_repeats(rule, start, min(i, j), max(i, j))
   }

@@ -40,7 +40,6 @@ proof fn same_changed_bit(rule: Recurrence, start: Int, first: Int, steps: Int) 
 
   cycles.changed_bit_later(rule, start, first, steps)
   cycles.steps_add(rule, start, first, steps)
-  cycles.steps_add(rule, start, first, 0)
 }
 
 pub proof fn same_cycle(rule: Recurrence, start: Int, steps: Int) {
@@ -50,8 +49,11 @@ pub proof fn same_cycle(rule: Recurrence, start: Int, steps: Int) {
   claim home_of(rule, later) == home_of(rule, start)
   claim period_bits(rule, later) == period_bits(rule, start)
 
+  // The period follows from the two changed bits.
   same_changed_bit(rule, start, steps, 1)
   same_changed_bit(rule, start, steps, 2)
+
+  // The later state and its next have the same low bits as the start and its next, in some order.
   cycles.steps_add(rule, start, steps, 0)
   cycles.steps_add(rule, start, steps, 1)
   pairs_keep_low_bits(rule, start, steps)
@@ -95,5 +97,4 @@ pub proof fn period_fits(rule: Recurrence, state: Int) {
   claim pow2(period_bits(rule, state)) <= pow2(rule.bits)
 
   cycles.changed_bit_by_count(rule, state, 2)
-  pow2_grows(period_bits(rule, state), rule.bits)
 }

@@ -146,7 +146,6 @@ proof fn next_start_is_right<W: Word>(
     stream.length.value()
   }
 
-  prove count <= stream.length.value()
   prove every other in 0..streams.size {
     every i in 0..count {
       every j in 0..streams[other].length.value() {
@@ -188,7 +187,6 @@ proof fn holder_is_right<W: Word>(
   marks_are_starts(rule, holder, spans[found.other], stream, spans[number], steps)
   span_has_period(rule, holder, spans[found.other])
   cycles.is_nearest(rule, holder.start.number(), steps)
-  prove rule.after(stream.start.number(), 0) == stream.start.number()
   prove every lower in 0..found.other {
     every j in 0..streams[lower].length.value() {
       if lower != number {

@@ -14,19 +14,10 @@ spec fn is_most(spacing: Spacing, most: Int) -> Bool {
   spacing.has_room(most) and not spacing.has_room(most + 1)
 }
 
-proof fn limit_settles_room(spacing: Spacing, limit: Nat?, workers: Int) {
-  require workers >= 0, is_limit(spacing, limit)
-  claim spacing.has_room(workers) == not (limit is some(most) and most.value() < workers)
-
-  if limit is none { prove spacing.has_room(Steps { count: workers }.count) }
-}
-
 proof fn clash_leaves_no_room(spacing: Spacing, workers: Int, a: Int, i: Int, b: Int, j: Int) {
   require 0 <= a < b < workers, 0 <= i < spacing.length, 0 <= j < spacing.length
   require spacing.state(a, i) == spacing.state(b, j)
   claim not spacing.has_room(workers)
-
-  prove not spacing.are_apart(a, b)
 }
 
 // Empty streams always fit, and if the stride is less than the length, worker 0 holds 1's start.
@@ -36,8 +27,6 @@ proof fn short_plans(spacing: Spacing) {
   }
 
   claim if spacing.stride < spacing.length { is_most(spacing, 1) }
-
-  if spacing.stride < spacing.length { clash_leaves_no_room(spacing, 2, 0, spacing.stride, 1, 0) }
 }
 
 spec fn period_of(spacing: Spacing) -> Int { pow2(cycles.period_bits(spacing.rule, spacing.seed)) }
@@ -83,9 +72,6 @@ proof fn clash_is_at_offset(spacing: Spacing, a: Int, i: Int, b: Int, j: Int) {
 proof fn turns_are_whole(a: Int, b: Int, turns: Int, period: Int) {
   require period > 0, a == b + turns * period
   claim (a % period == 0) == (b % period == 0)
-
-  if a % period == 0 { prove b == (a / period - turns) * period }
-  if b % period == 0 { prove a == (b / period + turns) * period }
 }
 
 proof fn room_before_first_clash(spacing: Spacing, limit: Nat?, workers: Int) {
@@ -100,7 +86,6 @@ proof fn room_before_first_clash(spacing: Spacing, limit: Nat?, workers: Int) {
   prove every b in 0..workers {
     every a in 0..b { spacing.are_apart(a, b) }
   } by {
-    prove not search.is_holder(Steps { count: b - a - 1 }.count)
     prove every i in 0..spacing.length {
       every j in 0..spacing.length { spacing.state(a, i) != spacing.state(b, j) }
     } by {
@@ -123,10 +108,6 @@ proof fn limit_on_cycle(spacing: Spacing, limit: Nat?) {
     gap = search.offset(most.value() - 1) - (spacing.length - 1)
     clash_is_at_offset(spacing, 0, max(-gap, 0), most.value(), max(gap, 0))
     clash_leaves_no_room(spacing, most.value() + 1, 0, max(-gap, 0), most.value(), max(gap, 0))
-  } else {
-    prove every workers: Steps { spacing.has_room(workers.count) } by {
-      room_before_first_clash(spacing, limit, workers.count)
-    }
   }
 }
 
@@ -140,8 +121,6 @@ proof fn limit_on_tail(spacing: Spacing, depth: Int, last: Int) {
   prove every b in 0..last + 1 {
     every a in 0..b { spacing.are_apart(a, b) }
   } by {
-    mul_monotonic(a + 1, b, stride)
-    mul_monotonic(a + 1, last, stride)
     prove every i in 0..spacing.length {
       every j in 0..spacing.length { spacing.state(a, i) != spacing.state(b, j) }
     } by {
@@ -149,6 +128,7 @@ proof fn limit_on_tail(spacing: Spacing, depth: Int, last: Int) {
     }
   }
 
+  // The last worker's last state is the end of the tail, and so is the next worker's first.
   end = spacing.length - 1
   cycles.same_place_on_tail(rule, seed, depth, last * stride + end, (last + 1) * stride)
   clash_leaves_no_room(spacing, last + 2, last, end, last + 1, 0)
@@ -161,19 +141,6 @@ proof fn stream_is_walk(spacing: Spacing, worker: Int) {
   claim every position in 0..spacing.length {
     spacing.state(worker, position) == spacing.rule.after(start, position)
       and not spacing.rule.never_reaches(start, spacing.state(worker, position))
-  } by {
-    cycles.steps_add(spacing.rule, spacing.seed, worker * spacing.stride, position)
-    cycles.is_reached(spacing.rule, start, position)
-  }
-}
-
-proof fn holders_are_reached(spacing: Spacing, workers: Int) {
-  claim every worker in 0..workers {
-    every position in 0..spacing.length {
-      not spacing.rule.never_reaches(spacing.seed, spacing.state(worker, position))
-    }
-  } by {
-    cycles.is_reached(spacing.rule, spacing.seed, worker * spacing.stride + position)
   }
 }
 
@@ -215,7 +182,6 @@ proof fn first_on_cycle_is_only(spacing: Spacing, workers: Int, place: Int, hold
   } by {
     cycles.whole_periods_apart(rule, seed, worker * stride + position, place)
     offset_counts_steps(search, worker, position)
-    prove search.is_holder(Steps { count: worker }.count)
     if holder is some(first) and first.value() < worker {
       offset = search.offset(first.value())
       offset_counts_steps(search, first.value(), offset)
@@ -246,10 +212,7 @@ proof fn first_on_tail_is_only(spacing: Spacing, workers: Int, place: Int, holde
     }
   } by {
     steps = worker * stride + position
-    prove steps >= place
-    if first > worker { mul_monotonic(worker, first - 1, stride) }
     if first < worker {
-      mul_monotonic(first, worker, stride)
       if first * stride > place {
         // The state comes round again, so it's the end of the tail, where both workers start.
         cycles.only_the_end_repeats(rule, seed, place, steps)

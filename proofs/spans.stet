@@ -138,10 +138,3 @@ spec fn is_next_mark(span: Span, marks: [Mark], finding: Finding) -> Bool {
     and span.holds(place)
     and has_mark(marks, place, found.other)
 }
-
-proof fn finding_is_right(spans: [Span], marks: [Mark], stream: Int, finding: Finding) {
-  require are_marks(marks, spans, spans.size), 0 <= stream < spans.size
-  require (finding is :overlapping(_) and is_holder_found(spans, stream, spans.size, finding))
-    or (is_unheld(spans, stream, spans.size) and is_next_mark(spans[stream], marks, finding))
-  claim is_right_on_line(spans, stream, finding)
-}

@@ -43,8 +43,6 @@ spec fn Search.is_whole(self, places: Int) -> Bool {
 proof fn wholes_add(search: Search, a: Int, b: Int, times: Int, sum: Int) {
   require search.is_whole(a), search.is_whole(b), sum == a + times * b
   claim search.is_whole(sum)
-
-  prove sum == (a / search.period + times * (b / search.period)) * search.period
 }
 
 // The three offsets are true ones, and every holder is still ahead.
@@ -85,6 +83,8 @@ proof fn here_moves_on(search: Search, here: Skip, down: Skip, up: Skip, next: S
   claim search.is_at(next, down, up)
 
   times = times_added(next, here, down)
+
+  // The new offset is still a true one.
   wholes_add(
     search,
     here.workers.value() * search.stride + here.offset.value() - search.place,
@@ -115,6 +115,8 @@ proof fn up_gets_finer(search: Search, here: Skip, down: Skip, up: Skip, next: S
   claim search.is_at(here, down, next)
 
   times = times_added(next, up, down)
+
+  // The new offset is still a true one.
   wholes_add(
     search,
     up.workers.value() * search.stride + up.offset.value(),
@@ -135,7 +137,6 @@ proof fn up_gets_finer(search: Search, here: Skip, down: Skip, up: Skip, next: S
       downs = route.downs - times * route.ups
       prove offset
         == here.offset.value() - downs * down.offset.value() + route.ups * next.offset.value()
-      prove downs >= 0
       reaches_by(Route { ..route, downs }, here, down, next, k, offset)
     }
   }
@@ -148,6 +149,8 @@ proof fn down_gets_finer(search: Search, here: Skip, down: Skip, up: Skip, next:
   claim search.is_at(here, next, up)
 
   times = times_added(next, down, up)
+
+  // The new offset is still a true one.
   wholes_add(
     search,
     down.workers.value() * search.stride - down.offset.value(),
@@ -168,11 +171,7 @@ proof fn down_gets_finer(search: Search, here: Skip, down: Skip, up: Skip, next:
       ups = route.ups - times * route.downs
       prove offset
         == here.offset.value() - route.downs * next.offset.value() + ups * up.offset.value()
-      if ups < 0 {
-        prove times >= 1 and route.downs >= 1
-        mul_monotonic(1, route.downs, next.offset.value())
-        mul_monotonic(1, -ups, up.offset.value())
-      }
+      if ups < 0 { prove times >= 1 and route.downs >= 1 }
 
       reaches_by(Route { ..route, ups }, here, next, up, k, offset)
     }
@@ -194,8 +193,6 @@ proof fn search_ends(search: Search, here: Skip, down: Skip, up: Skip) {
       if route.leads(here, down, up, worker.count, search.offset(worker.count)) {
         here.workers.value() <= worker.count and not is_stuck
       }
-    } by {
-      if route.downs > 0 { mul_monotonic(1, route.downs, down.offset.value()) }
     }
   }
 }

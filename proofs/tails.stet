@@ -138,8 +138,6 @@ proof fn is_no_deeper(
   rest = max(b_depth - j, 0)
   cycles.steps_add(rule, a, i, rest)
   cycles.steps_add(rule, b, j, rest)
-  cycles.steps_add(rule, a, i, rest + 1)
-  cycles.steps_add(rule, b, j, rest + 1)
   cycles.same_place_on_tail(rule, b, b_depth, j + rest, j + rest + 1)
   cycles.same_place_on_tail(rule, a, a_depth, i + rest, i + rest + 1)
 }
@@ -166,7 +164,6 @@ proof fn shared_state_is_meeting<W: Word>(
   is_no_deeper(rule, from_a, a_depth, i, from_b, b_depth, j)
   is_no_deeper(rule, from_b, b_depth, j, from_a, a_depth, i)
   cycles.same_place_on_tail(rule, from_a, a_depth, i, min(i, a_depth))
-  cycles.same_place_on_tail(rule, from_b, b_depth, j, min(j, b_depth))
 }
 
 proof fn depths_settle_finding<W: Word>(
