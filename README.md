@@ -146,13 +146,13 @@ These times are from bench/main.stet, on one core of a recent Xeon. Make a gener
 | 128-bit Lcg | 13 µs | 3 µs | 0.2 s |
 | 256-bit Lcg | 30 µs | 5 µs | 0.35 s |
 
-Checking n streams takes time that grows as n log n, and memory that grows as n, however they overlap. A plan keeps only its generator and the numbers that it was made from, and no call on it takes much over a millisecond, even with 2^256 workers.
+Checking n streams takes time that grows as n log n, and memory that grows as n, however they overlap. An even multiplier is slower: up to 0.3 s for 100,000 streams at 64 bits, and 2.3 s at 256. A plan keeps only its generator and the numbers that it was made from. Its calls take under a millisecond with 2^256 workers, and about 10 ms if the counts have a million bits.
 
 Making an Xorshift with n bits of state needs about n²/4 bytes, whatever the width of its words, and time that can grow as n³. The time depends on the recipe too: the Mersenne Twister takes 0.2 s, and WELL19937a, which is the same size, takes over half a minute. A recipe that's too large for the machine isn't refused, so the program runs out of memory.
 
 ## What's proved
 
-The claims compare the package with two plain descriptions that take one step at a time: recurrence.stet for an Lcg, and shift_recipe.stet for an Xorshift. They hold for every recipe, state and count, and for each of an Lcg's three sizes of word. The reasoning is in proofs/, and it relies on the claims of Stet's `big` and standard library.
+The claims compare the package with two plain descriptions that take one step at a time: recurrence.stet for an Lcg, and shift_recipe.stet for an Xorshift. spacing.stet says what a plan lays out, in terms of the first. The claims hold for every recipe, state, count and list, and for each of an Lcg's three sizes of word. The reasoning is in proofs/, and it relies on the claims of Stet's `big` and standard library.
 
 **Both kinds**
 
@@ -169,12 +169,20 @@ The claims compare the package with two plain descriptions that take one step at
 - Two streams are called separate exactly when they share no state, whatever the multiplier, and whether or not they're on the same cycle. Otherwise the meeting is the first stream's earliest state that's in the second, at its earliest position there.
 - A U256 keeps its value when it's converted to or from a `Nat`, and `from_nat` returns none only for a number that's too large.
 
+**Lists and plans**
+
+- A stream in a list is called separate exactly when it shares no state with any other. Otherwise its overlap is real, and has the earliest position, the lowest-numbered other stream and the earliest position there.
+- A list is refused exactly when a start doesn't fit, and the refusal names the first such stream.
+- No two workers of a plan share a state. A plan is refused exactly when its seed doesn't fit or two would, and the refusal is `:seed_too_wide` exactly when the seed doesn't fit. The most workers that a refusal gives would share no state, and one more would.
+- Worker k's stream starts k strides after the seed, and has the plan's length. Asking for it is refused exactly when the plan has no such worker.
+- Tracing a state of a worker's stream names that worker and the state's earliest position there, and tracing any other state names none. It's refused exactly when the state doesn't fit.
+- These calls always end, and never panic. That leaves out running out of memory, and for a plan, running out of stack in `big`, which multiplies and divides very large numbers by recursion.
+
 ## What's only tested
 
-- **Which failure names a bad recipe or a state that doesn't fit,** and every failure's message.
+- **Which failure names a bad recipe or a state that doesn't fit,** the count in a `NoSuchWorker`, and every failure's message.
 - **That the two plain descriptions are what real generators do.** The tests compare the package with separate plain versions, and with known outputs of Java's generator, RANDU, Marsaglia's xorshifts, xoshiro256 and the Mersenne Twister.
 - **The memory that an Xorshift needs.** The tests hold it under n²/2 bytes, at every width of word for 2,048 bits of state, and in one-bit words for 9,689.
-- **Lists and plans,** against single steps on small generators, and against `compare_streams` at every width.
 - **That lists and plans are quick.** test/scale.stet allows 5 s for each of nine hard lists of 100,000 64-bit streams, and half a second to make, ask and trace each of three huge 256-bit plans.
 
 No other time is proved or tested. The figures above were measured by hand.
