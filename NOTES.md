@@ -1,7 +1,7 @@
 # Notes
 
 ## Open questions
-None.
+- **Should a last batch always stop at the end of its worker's stream?** The ticket on batches gives every batch the full size. If the size doesn't divide the plan's length, the last one then runs past the stream, and can draw another worker's states, against rule 6. With stride 8, length 8 and size 3, worker 0's batch 2 would hold worker 1's first state. So a last batch stops at the end of the stream if it would otherwise share a state with another worker, and keeps the full size in every other case. That leaves two things to decide on: workers of one plan can draw different numbers of states, and a state that's drawn past the end of a stream may trace to no worker (rule 8). Always stopping would end both.
 
 ## Rules that must always hold
 1. A jump lands on exactly the state that single steps would reach, however far it goes.
@@ -9,9 +9,11 @@ None.
 3. A distance is the fewest steps from one state to the other, and there is none only if no number of steps gets there.
 4. Two streams are called separate only if they share no state, and an overlap names the earliest state of the first that they do share.
 5. A recipe or a state that doesn't fit the generator is refused, and never cut down to fit.
-6. No two workers of a plan ever share a state, and no plan whose seed fits is refused unless two would.
+6. No two workers of a plan ever share a state, in their streams or in their batches, and no plan whose seed fits is refused unless two would.
 7. A stream in a list is called separate exactly when it shares no state with any other, and every overlap that's named is real and the earliest.
 8. Tracing any state of a worker's stream names that worker, and tracing any other state names none.
+9. A batch starts on exactly the state that its worker would reach by single steps.
+10. A worker's batches, taken in order, go through its whole stream, and skip nothing.
 
 ## Other rules
 - A backward jump is refused for every state of a step that can't be inverted, even a state that has just one before it. A jump of 0 steps isn't backward.
@@ -19,6 +21,7 @@ None.
 - A length counts states, and not steps. For a generator that steps before it draws, and whose step can't be inverted, give the state after the seed as the start.
 - Checking a list takes time that grows roughly with the number of streams, whatever their lengths, overlaps and cycles. 100,000 streams of a 64-bit generator take a few seconds at most.
 - Making a plan, asking it for a stream and tracing a state each take well under a second, and little memory, for any number of workers.
+- Asking for a batch takes well under a second, however far in it is.
 - A plan whose seed doesn't fit is refused for that, even if it has no workers or would have too many.
 - A shift or a rotation is by at least 0 bits, and by less than a word.
 - A recipe that reads a scratch word before setting it is refused, since a value that's carried between steps belongs in the state.
