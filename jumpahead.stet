@@ -50,3 +50,4 @@ pub type Refusal = problems.Refusal
 pub type BadStream = problems.BadStream
 pub type BadPlan = problems.BadPlan
 pub type NoSuchWorker = problems.NoSuchWorker
+pub type BadBatch = problems.BadBatch

@@ -2,12 +2,12 @@
 //
 // A plan keeps only the numbers that it was made from, and works out each stream when it's asked.
 
-part proofs/plan
+part batches, proofs/plan
 
 import big { Nat }
-import ./counts { difference, gets_below, is_less, one, steps_to_get_below }
+import ./counts { difference, gets_below, is_less, one, smaller, steps_to_get_below }
 import ./lcg { Lcg }
-import ./problems { BadPlan, NoSuchWorker, Refusal }
+import ./problems { BadBatch, BadPlan, NoSuchWorker, Refusal }
 import ./proofs/cycles
 import ./recurrence { Recurrence, Steps }
 import ./spacing { Spacing }

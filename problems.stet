@@ -72,3 +72,17 @@ pub data NoSuchWorker { workers: Nat }
 NoSuchWorker is Shown {
   fn text(self) -> Text { "a worker's number has to be less than {@workers}" }
 }
+
+// Why one of a plan's workers can't be given a batch.
+pub type BadBatch =
+  | zero_size
+  | no_such_batch(Nat)  // This holds the number of batches that the worker does have.
+
+BadBatch is Shown {
+  fn text(self) -> Text {
+    match self {
+      :zero_size => "a batch's size has to be at least 1"
+      :no_such_batch(batches) => "a batch's number has to be less than {batches}"
+    }
+  }
+}

@@ -17,4 +17,6 @@ test "a message says what to mend" {
   expect "{BadPlan.too_many_workers(nat(8))}"
     == "two workers would share a state, so there can be at most 8"
   expect "{NoSuchWorker { workers: nat(8) }}" == "a worker's number has to be less than 8"
+  expect "{BadBatch.zero_size}" == "a batch's size has to be at least 1"
+  expect "{BadBatch.no_such_batch(nat(2))}" == "a batch's number has to be less than 2"
 }
