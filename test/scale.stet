@@ -1,4 +1,4 @@
-// Holds lists and plans to the times that they promise, on the inputs that are hardest for them.
+// Holds lists, plans and batches to the times that they promise, on their hardest inputs.
 
 import big { Nat }
 import jumpahead { Finding, Lcg, Plan, Stream, U256 }
@@ -68,6 +68,12 @@ fn time_plan(name: Str, workers: Nat, stride: Nat, length: Nat) {
   })
 }
 
+// The golden ratio's share of the cycle takes the most rounds to search.
+fn golden_stride() -> Nat {
+  half = Nat.from_u64(1).shl(255)
+  Nat.from_u64(5).shl(510).sqrt().checked_sub(half) else panic("it's over half")
+}
+
 fn time_plans() {
   one = Nat.from_u64(1)
   time_plan("a worker for every state", one.shl(256), stride: one, length: one)
@@ -78,12 +84,31 @@ fn time_plans() {
     length: one,
   )
 
-  // The golden ratio's share of the cycle takes the most rounds to search.
-  golden = Nat.from_u64(5).shl(510).sqrt().checked_sub(one.shl(255)) else panic("it's over half")
-  time_plan("a golden stride", one.shl(200), stride: golden, length: one.shl(32))
+  time_plan("a golden stride", one.shl(200), stride: golden_stride(), length: one.shl(32))
+}
+
+// Worker 0's last batch has just one state of the stream, so it has to look out for other workers.
+fn time_last_batch(name: Str, multiplier: u64, workers: Nat, stride: Nat, size: Nat, kept: Nat) {
+  generator = Lcg.new(U256.from_u64(multiplier), U256.from_u64(1), bits: 256)
+  length = size.mul(size).add(Nat.from_u64(1))
+  plan = Plan.new(generator, U256.from_u64(0), workers, stride, length)
+  expect_quick(name, 500ms, () => {
+    batch = plan.batch(Nat.zero(), size, number: size) catch _ { return false }
+    batch.length == kept
+  })
+}
+
+fn time_batches() {
+  one = Nat.from_u64(1)
+  (short, huge) = (one.shl(16), Nat.from_u64(3).pow(63_093))
+  time_last_batch("a batch in a golden gap", 5, one.shl(200), golden_stride(), short, kept: short)
+  time_last_batch("a batch with no gap", 5, one.shl(200), one.shl(32).add(one), short, kept: one)
+  time_last_batch("a batch of 100,000 bits", 5, one, huge, huge, kept: huge)
+  time_last_batch("the same on a tail", 2, one, huge, huge, kept: huge)
 }
 
 fn main() {
   time_lists()
   time_plans()
+  time_batches()
 }
