@@ -87,6 +87,31 @@ test "a state from a crash log leads to its worker" {
 }
 ```
 
+**Hand out batches.** A worker's batch b starts b times the size steps after the worker does, and its length is the size. Batches are numbered from 0, and a worker has as many as it takes to cover its stream.
+
+If the size doesn't divide the plan's length, the last batch runs past the end of the stream, where `trace` doesn't follow it. But if it would then share a state with another worker, it stops at the end of the stream instead. So draw as many states as the batch's `length` says.
+
+```stet
+import big { Nat }
+import me/jumpahead { BadBatch, Lcg, Plan, Stream }
+
+test "one bad batch is run again alone" {
+  pcg = Lcg<u64>.new(multiplier: 6364136223846793005, increment: 1442695040888963407, bits: 64)
+  trillion = Nat.from_u64(1_000_000_000_000)
+  plan = Plan.new(pcg, seed: 42, workers: Nat.from_u64(100_000), stride: trillion, length: trillion)
+  (worker, size) = (Nat.zero(), Nat.from_u64(1000))
+
+  expect plan.batch(worker, size, number: Nat.from_u64(999_999_999))
+    == Stream<u64>.new(start: 14221423350638679266, length: 1000)
+  expect plan.batch(worker, size, number: trillion) fails BadBatch.no_such_batch(batches)
+    and batches == Nat.from_u64(1_000_000_000)
+
+  // Three states would run into worker 1, so this last batch has only one.
+  expect plan.batch(worker, size: Nat.from_u64(3), number: Nat.from_u64(333_333_333_333)).length
+    == Nat.from_u64(1)
+}
+```
+
 ## Shift-and-xor generators
 
 The state is any number of words, of 1 to 64 bits each. The step is a list of operations, each of which sets a word or xors into it. The value is a word as it is (`:word`), shifted (`:left`, `:right`) or rotated (`:rotated_left`). The demo has xoshiro256, with four words and a temporary.
@@ -122,9 +147,10 @@ test "xorshift32 comes full circle" {
 | `check_streams(streams)` | Lcg | A `Finding` for each stream, in order: `:separate`, or `:overlapping` with an `Overlap`. |
 | `Plan.new(generator, seed, workers, stride, length)` | Plan | A plan whose workers share no state. The three counts are `Nat`s, of any size. |
 | `stream(worker)` | Plan | That worker's stream. |
+| `batch(worker, size, number)` | Plan | That batch of the worker's stream, as a stream. All three are `Nat`s, of any size. |
 | `trace(state)` | Plan | The state's `Origin`, or none if it's in no worker's stream. |
 
-A generator's `new` fails with a `BadRecipe`, and `Plan.new` with a `BadPlan`, which is `:seed_too_wide` or `:too_many_workers`. `check_streams` fails with a `BadStream`, which has the number of the first stream whose start doesn't fit, and `stream` fails with `NoSuchWorker`. The other calls fail with a `Refusal` if a state doesn't fit the generator, or if a jump is backward and the step can't be inverted. The package works on states, so scrambling a state into an output is left to you.
+A generator's `new` fails with a `BadRecipe`, and `Plan.new` with a `BadPlan`, which is `:seed_too_wide` or `:too_many_workers`. `check_streams` fails with a `BadStream`, which has the number of the first stream whose start doesn't fit, and `stream` fails with `NoSuchWorker`. `batch` fails with the first that applies of `NoSuchWorker`, `BadBatch.zero_size` and `BadBatch.no_such_batch`, which has the number of batches that the worker does have. The other calls fail with a `Refusal` if a state doesn't fit the generator, or if a jump is backward and the step can't be inverted. The package works on states, so scrambling a state into an output is left to you.
 
 ## Speed
 
@@ -183,6 +209,6 @@ The claims compare the package with two plain descriptions that take one step at
 - **Which failure names a bad recipe or a state that doesn't fit,** the count in a `NoSuchWorker`, and every failure's message.
 - **That the two plain descriptions are what real generators do.** The tests compare the package with separate plain versions, and with known outputs of Java's generator, RANDU, Marsaglia's xorshifts, xoshiro256 and the Mersenne Twister.
 - **The memory that an Xorshift needs.** The tests hold it under n²/2 bytes, at every width of word for 2,048 bits of state, and in one-bit words for 9,689.
-- **That lists and plans are quick.** test/scale.stet allows 5 s for each of nine hard lists of 100,000 64-bit streams, and half a second to make, ask and trace each of three huge 256-bit plans.
+- **That lists, plans and batches are quick.** test/scale.stet allows 5 s for each of nine hard lists of 100,000 64-bit streams, half a second to make, ask and trace each of three huge 256-bit plans, and half a second for each of four hard last batches.
 
 No other time is proved or tested. The figures above were measured by hand.
