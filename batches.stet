@@ -7,6 +7,33 @@ part of plan
 // then share a state with another worker stops at the end of the stream.
 pub fn Plan.batch(self, worker: Nat, size: Nat, number: Nat) -> Stream<W>
     fails NoSuchWorker | BadBatch {
+  spec spacing = @spacing()
+  spec has_worker = worker.value() < @workers.value()
+  spec first = number.value() * size.value()
+  claim succeeds == (has_worker and size.value() > 0 and first < spacing.length)
+  claim (fails NoSuchWorker) == not has_worker
+  claim (fails BadBatch.zero_size) == (has_worker and size.value() == 0)
+
+  // That many batches cover the stream, and one fewer wouldn't.
+  claim if fails BadBatch.no_such_batch(count) {
+    (count.value() - 1) * size.value() < spacing.length <= count.value() * size.value()
+  }
+
+  claim if succeeds {
+    result.start.number() == spacing.state(worker.value(), first)
+  }
+
+  claim if succeeds {
+    if spacing.is_alone(@workers.value(), worker.value(), first + size.value()) {
+      result.length == size
+    } else {
+      result.length.value() == spacing.length - first and result.length.value() < size.value()
+    }
+  }
+
+  claim terminates
+  claim never panics except ["deep recursion"]
+
   whole = @stream(worker)
   if size.is_zero() { fail BadBatch.zero_size }
   batches = steps_to_get_below(@length, one(), size)
@@ -15,6 +42,11 @@ pub fn Plan.batch(self, worker: Nat, size: Nat, number: Nat) -> Stream<W>
   done = number.mul(size)
   left = difference(@length, done)
   start = @generator.jump_far(whole.start, done.to_integer()) catch _ { panic("the start fits") }
+  proof {
+    cycles.steps_add(spacing.rule, spacing.seed, worker.value() * spacing.stride, first)
+    alone_within_stream(spacing, @workers.value(), worker.value(), first + size.value())
+  }
+
   must_stop = is_less(left, size) and @runs_into_another(worker, done.add(size))
   Stream { start, length: if must_stop { left } else { size } }
 }
@@ -22,17 +54,23 @@ pub fn Plan.batch(self, worker: Nat, size: Nat, number: Nat) -> Stream<W>
 // Whether this worker would enter another's stream, if it drew `count` states. It could only do so
 // through the other's start.
 fn Plan.runs_into_another(self, worker: Nat, count: Nat) -> Bool {
+  spec spacing = @spacing()
+  proved require worker.value() < @workers.value() and 0 < spacing.length < count.value()
+  claim result == not spacing.is_alone(@workers.value(), worker.value(), count.value())
+
   if @generator.is_invertible() {
     // Look for a worker that starts from 1 to `reach` steps after this one. That stays short of a
     // whole period, so that this worker doesn't find itself.
     period = @generator.period(@seed) catch _ { panic("the seed fits") }
     reach = difference(smaller(count, period), one())
-    other = first_holder(worker.mul(@stride).add(reach), @stride, reach, period) else return false
-    return is_less(other, @workers)
+    found = first_holder(worker.mul(@stride).add(reach), @stride, reach, period)
+    proof alone_on_cycle(spacing, @workers.value(), worker.value(), count.value(), found)
+    return found is some(other) and is_less(other, @workers)
   }
 
   // On a tail, the next worker's start comes before any other.
   next = worker.add(one())
+  proof alone_on_tail(spacing, @workers.value(), worker.value(), count.value())
   if not is_less(next, @workers) { return false }
   gap = @generator.distance(@start_of(worker), @start_of(next)) catch _ { panic("the starts fit") }
   gap is some(steps) and is_less(steps, count)

@@ -2,7 +2,7 @@
 //
 // A plan keeps only the numbers that it was made from, and works out each stream when it's asked.
 
-part batches, proofs/plan
+part batches, proofs/batches, proofs/plan
 
 import big { Nat }
 import ./counts { difference, gets_below, is_less, one, smaller, steps_to_get_below }
