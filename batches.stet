@@ -51,6 +51,51 @@ pub fn Plan.batch(self, worker: Nat, size: Nat, number: Nat) -> Stream<W>
   Stream { start, length: if must_stop { left } else { size } }
 }
 
+// Every position of a worker's stream is in a batch, at the place where taking the batches in
+// order would come to it.
+pub proof fn batches_skip_nothing<W: Word>(
+  plan: Plan<W>,
+  worker: Nat,
+  size: Nat,
+  number: Nat,
+  steps: Int,
+) {
+  spec position = number.value() * size.value() + steps
+
+  require worker.value() < plan.workers.value()
+  require 0 <= steps < size.value(), position < plan.length.value()
+
+  claim plan.batch(worker, size, number) succeeds
+  claim steps < plan.batch(worker, size, number).length.value()
+  claim plan.generator.recurrence().after(plan.batch(worker, size, number).start.number(), steps)
+    == plan.spacing().state(worker.value(), position)
+
+  batch_is_walk(plan.spacing(), worker.value(), number.value() * size.value(), steps)
+}
+
+// No batch of one worker shares a state with any batch of another, whatever their sizes.
+pub proof fn batches_are_apart<W: Word>(
+  plan: Plan<W>,
+  a: Nat,
+  a_size: Nat,
+  a_number: Nat,
+  b: Nat,
+  b_size: Nat,
+  b_number: Nat,
+) {
+  require a.value() != b.value()
+  require plan.batch(a, a_size, a_number) succeeds, plan.batch(b, b_size, b_number) succeeds
+
+  spec (first, second) = (plan.batch(a, a_size, a_number), plan.batch(b, b_size, b_number))
+  claim are_apart(plan.generator.recurrence(), first, first.length.value(), second)
+
+  (spacing, workers) = (plan.spacing(), plan.workers.value())
+  (a_done, b_done) = (a_number.value() * a_size.value(), b_number.value() * b_size.value())
+  alone_within_stream(spacing, workers, a.value(), a_done + first.length.value())
+  alone_within_stream(spacing, workers, b.value(), b_done + second.length.value())
+  lone_batches_are_apart(spacing, workers, a.value(), a_done, first, b.value(), b_done, second)
+}
+
 // Whether this worker would enter another's stream, if it drew `count` states. It could only do so
 // through the other's start.
 fn Plan.runs_into_another(self, worker: Nat, count: Nat) -> Bool {

@@ -11,7 +11,7 @@ import ./problems { BadBatch, BadPlan, NoSuchWorker, Refusal }
 import ./proofs/cycles
 import ./recurrence { Recurrence, Steps }
 import ./spacing { Spacing }
-import ./streams { Stream }
+import ./streams { Stream, are_apart }
 import ./strides { Search, first_holder, offset_counts_steps }
 import ./word { Word }
 

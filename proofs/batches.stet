@@ -210,3 +210,86 @@ proof fn alone_on_tail(spacing: Spacing, workers: Int, worker: Int, count: Int) 
     }
   }
 }
+
+proof fn batch_is_walk(spacing: Spacing, worker: Int, first: Int, steps: Int) {
+  require worker >= 0, first >= 0, steps >= 0
+  claim spacing.rule.after(spacing.state(worker, first), steps)
+    == spacing.state(worker, first + steps)
+
+  cycles.steps_add(spacing.rule, spacing.seed, worker * spacing.stride + first, steps)
+}
+
+// Even if two workers meet beyond both their streams, one has passed another's start on the way.
+proof fn one_is_not_alone(
+  spacing: Spacing,
+  workers: Int,
+  a: Int,
+  i: Int,
+  a_count: Int,
+  b: Int,
+  j: Int,
+  b_count: Int,
+) {
+  require 0 <= a < workers, 0 <= b < workers, a != b, spacing.length > 0
+  require 0 <= i < a_count, 0 <= j < b_count, spacing.state(a, i) == spacing.state(b, j)
+  claim not (spacing.is_alone(workers, a, a_count) and spacing.is_alone(workers, b, b_count))
+
+  if spacing.rule.multiplier % 2 == 1 {
+    if j <= i {
+      meeting_goes_back(spacing, a, i, b, j)
+      meeting_is_not_alone(spacing, workers, a, a_count, i - j, b)
+    } else {
+      meeting_goes_back(spacing, b, j, a, i)
+      meeting_is_not_alone(spacing, workers, b, b_count, j - i, a)
+    }
+  } else if a < b {
+    meeting_passes_next(spacing, a, i, b, j)
+    meeting_is_not_alone(spacing, workers, a, a_count, min(i, spacing.stride), a + 1)
+  } else {
+    meeting_passes_next(spacing, b, j, a, i)
+    meeting_is_not_alone(spacing, workers, b, b_count, min(j, spacing.stride), b + 1)
+  }
+}
+
+proof fn lone_batches_are_apart<W: Word>(
+  spacing: Spacing,
+  workers: Int,
+  a: Int,
+  a_done: Int,
+  first: Stream<W>,
+  b: Int,
+  b_done: Int,
+  second: Stream<W>,
+) {
+  spec (a_size, b_size) = (first.length.value(), second.length.value())
+
+  require 0 <= a < workers, 0 <= b < workers, a != b, spacing.length > 0, a_done >= 0, b_done >= 0
+  require first.start.number() == spacing.state(a, a_done)
+  require second.start.number() == spacing.state(b, b_done)
+  require spacing.is_alone(workers, a, a_done + a_size),
+    spacing.is_alone(workers, b, b_done + b_size)
+
+  claim are_apart(spacing.rule, first, a_size, second)
+
+  (a_start, b_start) = (first.start.number(), second.start.number())
+  prove every i in 0..a_size {
+    every j in 0..b_size {
+      spacing.rule.after(a_start, i) != spacing.rule.after(b_start, j)
+    }
+  } by {
+    batch_is_walk(spacing, a, a_done, i)
+    batch_is_walk(spacing, b, b_done, j)
+    if spacing.state(a, a_done + i) == spacing.state(b, b_done + j) {
+      one_is_not_alone(
+        spacing,
+        workers,
+        a,
+        a_done + i,
+        a_done + a_size,
+        b,
+        b_done + j,
+        b_done + b_size,
+      )
+    }
+  }
+}
