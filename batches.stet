@@ -91,6 +91,8 @@ pub proof fn batches_are_apart<W: Word>(
 
   (spacing, workers) = (plan.spacing(), plan.workers.value())
   (a_done, b_done) = (a_number.value() * a_size.value(), b_number.value() * b_size.value())
+
+  // Each batch either stays within its stream, or was found to be clear of the other streams.
   alone_within_stream(spacing, workers, a.value(), a_done + first.length.value())
   alone_within_stream(spacing, workers, b.value(), b_done + second.length.value())
   lone_batches_are_apart(spacing, workers, a.value(), a_done, first, b.value(), b_done, second)

@@ -1,46 +1,16 @@
-// Why a last batch stops early exactly when it has to.
+// Why a last batch stops early exactly when it has to, and why that keeps the workers apart.
 
 part of plan
 
 proof fn alone_within_stream(spacing: Spacing, workers: Int, worker: Int, count: Int) {
   require spacing.has_room(workers), 0 <= worker < workers
   claim if count <= spacing.length { spacing.is_alone(workers, worker, count) }
-
-  if count <= spacing.length {
-    prove every other in 0..workers {
-      every i in 0..count {
-        every j in 0..spacing.length {
-          other == worker or spacing.state(worker, i) != spacing.state(other, j)
-        }
-      }
-    } by {
-      apart_within_streams(spacing, workers, worker, i, other, j)
-    }
-  }
 }
 
 proof fn apart_within_streams(spacing: Spacing, workers: Int, a: Int, i: Int, b: Int, j: Int) {
   require spacing.has_room(workers), 0 <= a < workers, 0 <= b < workers
   require 0 <= i < spacing.length, 0 <= j < spacing.length
   claim a == b or spacing.state(a, i) != spacing.state(b, j)
-
-  if spacing.state(a, i) == spacing.state(b, j) {
-    if a < b { clash_leaves_no_room(spacing, workers, a, i, b, j) }
-    if b < a { clash_leaves_no_room(spacing, workers, b, j, a, i) }
-  }
-}
-
-proof fn meeting_is_not_alone(
-  spacing: Spacing,
-  workers: Int,
-  worker: Int,
-  count: Int,
-  i: Int,
-  other: Int,
-) {
-  require 0 <= other < workers, other != worker, 0 <= i < count, spacing.length > 0
-  require spacing.state(worker, i) == spacing.state(other, 0)
-  claim not spacing.is_alone(workers, worker, count)
 }
 
 // On a cycle, two workers that meet can both go back until one of them is at its start.
@@ -101,7 +71,6 @@ proof fn meeting_is_holder(
   require spacing.state(worker, i) == spacing.state(other, j)
   claim start_search(spacing, worker, count).is_holder(other)
 
-  if i < j { apart_within_streams(spacing, workers, worker, i, other, j) }
   meeting_goes_back(spacing, worker, i, other, j)
   first_lap(spacing, worker, i - j)
   apart_within_streams(spacing, workers, worker, 0, other, 0)
@@ -124,9 +93,7 @@ proof fn alone_on_cycle(spacing: Spacing, workers: Int, worker: Int, count: Int,
 
   if found is some(first) and first.value() < workers {
     steps = search.length - search.offset(first.value())
-    start_is_at_offset(spacing, worker, count, 0, worker)
     start_is_at_offset(spacing, worker, count, steps, first.value())
-    meeting_is_not_alone(spacing, workers, worker, count, steps, first.value())
   } else {
     prove every other in 0..workers {
       every i in 0..count {
@@ -137,7 +104,6 @@ proof fn alone_on_cycle(spacing: Spacing, workers: Int, worker: Int, count: Int,
     } by {
       if other != worker and spacing.state(worker, i) == spacing.state(other, j) {
         meeting_is_holder(spacing, workers, worker, count, i, other, j)
-        prove search.is_holder(Steps { count: other }.count)
       }
     }
   }
@@ -161,8 +127,6 @@ proof fn stays_once_it_repeats(rule: Recurrence, seed: Int, first: Int, again: I
   claim rule.after(seed, later) == rule.after(seed, first)
 
   cycles.only_the_end_repeats(rule, seed, first, again)
-  cycles.steps_add(rule, seed, first, later - first)
-  cycles.steps_add(rule, seed, rule.bits, later - first)
   cycles.tail_ends(rule, seed, rule.bits + later - first)
 }
 
@@ -172,10 +136,7 @@ proof fn earlier_is_never_met(spacing: Spacing, workers: Int, a: Int, i: Int, b:
   require 0 <= a < b < workers, 0 <= i < spacing.length, j >= 0
   claim spacing.state(a, i) != spacing.state(b, j)
 
-  if spacing.state(a, i) == spacing.state(b, j) {
-    meeting_passes_next(spacing, a, i, b, j)
-    apart_within_streams(spacing, workers, a, min(i, spacing.stride), a + 1, 0)
-  }
+  if spacing.state(a, i) == spacing.state(b, j) { meeting_passes_next(spacing, a, i, b, j) }
 }
 
 proof fn alone_on_tail(spacing: Spacing, workers: Int, worker: Int, count: Int) {
@@ -204,9 +165,6 @@ proof fn alone_on_tail(spacing: Spacing, workers: Int, worker: Int, count: Int) 
   } else if spacing.is_alone(workers, worker, count) {
     prove every i in 0..count { rule.after(start, i) != next } by {
       cycles.steps_add(rule, seed, worker * stride, i)
-      if rule.after(start, i) == next {
-        meeting_is_not_alone(spacing, workers, worker, count, i, worker + 1)
-      }
     }
   }
 }
@@ -215,8 +173,6 @@ proof fn batch_is_walk(spacing: Spacing, worker: Int, first: Int, steps: Int) {
   require worker >= 0, first >= 0, steps >= 0
   claim spacing.rule.after(spacing.state(worker, first), steps)
     == spacing.state(worker, first + steps)
-
-  cycles.steps_add(spacing.rule, spacing.seed, worker * spacing.stride + first, steps)
 }
 
 // Even if two workers meet beyond both their streams, one has passed another's start on the way.
@@ -237,17 +193,13 @@ proof fn one_is_not_alone(
   if spacing.rule.multiplier % 2 == 1 {
     if j <= i {
       meeting_goes_back(spacing, a, i, b, j)
-      meeting_is_not_alone(spacing, workers, a, a_count, i - j, b)
     } else {
       meeting_goes_back(spacing, b, j, a, i)
-      meeting_is_not_alone(spacing, workers, b, b_count, j - i, a)
     }
   } else if a < b {
     meeting_passes_next(spacing, a, i, b, j)
-    meeting_is_not_alone(spacing, workers, a, a_count, min(i, spacing.stride), a + 1)
   } else {
     meeting_passes_next(spacing, b, j, a, i)
-    meeting_is_not_alone(spacing, workers, b, b_count, min(j, spacing.stride), b + 1)
   }
 }
 
