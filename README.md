@@ -172,7 +172,7 @@ These times are from bench/main.stet, on one core of a recent Xeon. Make a gener
 | 128-bit Lcg | 13 µs | 3 µs | 0.2 s |
 | 256-bit Lcg | 30 µs | 5 µs | 0.35 s |
 
-Checking n streams takes time that grows as n log n, and memory that grows as n, however they overlap. An even multiplier is slower: up to 0.3 s for 100,000 streams at 64 bits, and 2.3 s at 256. A plan keeps only its generator and the numbers that it was made from. Its calls take under a millisecond with 2^256 workers, and about 10 ms if the counts have a million bits.
+Checking n streams takes time that grows as n log n, and memory that grows as n, however they overlap. An even multiplier is slower: up to 0.3 s for 100,000 streams at 64 bits, and 2.3 s at 256. A plan keeps only its generator and the numbers that it was made from. Its calls take under a millisecond with 2^256 workers, and about 10 ms if the counts have a million bits. A batch takes 0.3 s if the plan's length has 20 million bits, and 1.7 s at 100 million.
 
 Making an Xorshift with n bits of state needs about n²/4 bytes, whatever the width of its words, and time that can grow as n³. The time depends on the recipe too: the Mersenne Twister takes 0.2 s, and WELL19937a, which is the same size, takes over half a minute. A recipe that's too large for the machine isn't refused, so the program runs out of memory.
 
@@ -195,13 +195,17 @@ The claims compare the package with two plain descriptions that take one step at
 - Two streams are called separate exactly when they share no state, whatever the multiplier, and whether or not they're on the same cycle. Otherwise the meeting is the first stream's earliest state that's in the second, at its earliest position there.
 - A U256 keeps its value when it's converted to or from a `Nat`, and `from_nat` returns none only for a number that's too large.
 
-**Lists and plans**
+**Lists, plans and batches**
 
 - A stream in a list is called separate exactly when it shares no state with any other. Otherwise its overlap is real, and has the earliest position, the lowest-numbered other stream and the earliest position there.
 - A list is refused exactly when a start doesn't fit, and the refusal names the first such stream.
 - No two workers of a plan share a state. A plan is refused exactly when its seed doesn't fit or two would, and the refusal is `:seed_too_wide` exactly when the seed doesn't fit. The most workers that a refusal gives would share no state, and one more would.
 - Worker k's stream starts k strides after the seed, and has the plan's length. Asking for it is refused exactly when the plan has no such worker.
 - Tracing a state of a worker's stream names that worker and the state's earliest position there, and tracing any other state names none. It's refused exactly when the state doesn't fit.
+- Batch b starts on exactly the state that its worker reaches in b times the size single steps. Its length is the size, unless it would then share a state with another worker's stream, in which case it ends where its own stream does.
+- A worker's batches, taken in order, hold every state of its stream at the right position.
+- No batch of one worker shares a state with another worker's stream or batches, even if they ask for different sizes.
+- A batch is refused exactly when the plan has no such worker, the size is 0, or it would start at or past the stream's length. The refusal is the first of those that applies, and the number of batches that it gives is the fewest that cover the stream.
 - These calls always end, and never panic. That leaves out running out of memory, and for a plan, running out of stack in `big`, which multiplies and divides very large numbers by recursion.
 
 ## What's only tested
