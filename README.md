@@ -180,33 +180,44 @@ Making an Xorshift with n bits of state needs about n²/4 bytes, whatever the wi
 
 The claims compare the package with two plain descriptions that take one step at a time: recurrence.stet for an Lcg, and shift_recipe.stet for an Xorshift. spacing.stet says what a plan lays out, in terms of the first. The claims hold for every recipe, state, count and list, and for each of an Lcg's three sizes of word. The reasoning is in proofs/, and it relies on the claims of Stet's `big` and standard library.
 
+The rules are about states, and a stream's first state is its start. If your generator steps before it draws and its multiplier is even, give the state after the seed as the start of a stream or the seed of a plan. Otherwise two separate streams could still draw the same number.
+
 **Both kinds**
 
 - A jump forward lands on exactly the state that single steps reach. A jump backward lands on a state from which that many single steps return to where it began.
 - `is_invertible` is true exactly when no two states step to the same one.
-- A jump is refused exactly when the state doesn't fit, or the jump is backward and the step can't be inverted. The refusal is `:not_invertible` exactly when the state fits. `step`, `distance`, `period` and `compare_streams` refuse exactly the states that don't fit. A state fits if it's below 2^bits, or for an Xorshift, if it has the right number of words and each is below 2^word_bits.
-- `new` refuses exactly the recipes that don't fit, and otherwise makes a generator with the recipe that it was given.
-- `new`, `step`, the jumps, `distance`, `period` and `compare_streams` always end, and never panic. That leaves out running out of memory, and one check in `Xorshift.new` that only a state too large for any machine's memory could fail.
+- A state *fits* if it's below 2^bits, or for an Xorshift, if it has the right number of words and each is below 2^word_bits. `step`, `distance`, `period` and `compare_streams` refuse exactly the states that don't fit.
+- A jump refuses those states too. From a state that fits, it's refused exactly when it's backward and the step can't be inverted, and the refusal is `:not_invertible`.
+- `new` makes a generator with the recipe that it was given, and refuses exactly the recipes that break one of these limits:
+  - An Lcg has from 1 bit to as many as its word holds, and its multiplier and increment are below 2^bits.
+  - An Xorshift's words have 1 to 64 bits. It has at least one word of state, and at most 2^56 words with its temporaries. Each operation names words that exist, shifts by at least 0 bits and less than a word, and reads no temporary before it's set.
 
 **Multiply-and-add generators**
 
 - A distance leads from the start to the end, and no fewer steps do. It's none only if no number of steps gets there.
 - A period is the exact length of the cycle that the state is on after `bits` steps.
-- Two streams are called separate exactly when they share no state, whatever the multiplier, and whether or not they're on the same cycle. Otherwise the meeting is the first stream's earliest state that's in the second, at its earliest position there.
+- Two streams are called separate exactly when they share no state, whatever the multiplier, and whether or not they're on the same cycle. Otherwise the answer names the first stream's earliest state that's in the second, and its earliest position there.
 - A U256 keeps its value when it's converted to or from a `Nat`, and `from_nat` returns none only for a number that's too large.
 
 **Lists, plans and batches**
 
 - A stream in a list is called separate exactly when it shares no state with any other. Otherwise its overlap is real, and has the earliest position, the lowest-numbered other stream and the earliest position there.
 - A list is refused exactly when a start doesn't fit, and the refusal names the first such stream.
-- No two workers of a plan share a state. A plan is refused exactly when its seed doesn't fit or two would, and the refusal is `:seed_too_wide` exactly when the seed doesn't fit. The most workers that a refusal gives would share no state, and one more would.
+- No two workers of a plan share a state. A plan is refused as `:seed_too_wide` if its seed doesn't fit, and otherwise only if two workers would share a state. That refusal gives exactly the most workers that wouldn't.
 - Worker k's stream starts k strides after the seed, and has the plan's length. Asking for it is refused exactly when the plan has no such worker.
 - Tracing a state of a worker's stream names that worker and the state's earliest position there, and tracing any other state names none. It's refused exactly when the state doesn't fit.
 - Batch b starts on exactly the state that its worker reaches in b times the size single steps. Its length is the size, unless it would then share a state with another worker's stream, in which case it ends where its own stream does.
-- A worker's batches, taken in order, hold every state of its stream at the right position.
+- A worker's batches, taken in order, hold every state of its stream at the right position. The last may hold more, past the end of the stream. Those states may repeat the worker's own, or trace to no worker.
 - No batch of one worker shares a state with another worker's stream or batches, even if they ask for different sizes.
 - A batch is refused exactly when the plan has no such worker, the size is 0, or it would start at or past the stream's length. The refusal is the first of those that applies, and the number of batches that it gives is the fewest that cover the stream.
-- These calls always end, and never panic. That leaves out running out of memory, and for a plan, running out of stack in `big`, which multiplies and divides very large numbers by recursion.
+
+**No hangs or panics**
+
+Making a generator or a plan always ends, and never panics. The same goes for `step`, the jumps, `distance`, `period`, `compare_streams`, `check_streams`, `stream`, `batch` and `trace`. That leaves out:
+
+- running out of memory,
+- one check in `Xorshift.new`, which only a state too large for any machine's memory could fail,
+- a plan's calls running out of stack in `big`, which multiplies and divides very large numbers by recursion.
 
 ## What's only tested
 
