@@ -13,6 +13,10 @@ fn batches_of(plan: Plan<u64>, worker: Int, size: Int, count: Size) -> List<Stre
 
 fn stream(start: u64, length: u64) -> Stream<u64> { Stream.new(start, length) }
 
+fn pcg() -> Lcg<u64> {
+  Lcg<u64>.new(6364136223846793005, 1442695040888963407, bits: 64)
+}
+
 test "a worker's stream is handed out in batches" {
   plan = plan_of(small(), seed: 0, workers: 2, stride: 8, length: 8)
   expect batches_of(plan, worker: 0, size: 4, count: 2) == [stream(0, 4), stream(12, 4)]
@@ -50,8 +54,7 @@ test "the start of a particle's batch traces back to it" {
 }
 
 test "a trillion states of PCG make a billion batches" {
-  pcg = Lcg<u64>.new(6364136223846793005, 1442695040888963407, bits: 64)
-  plan = plan_of(pcg, 42, workers: 100_000, stride: trillion, length: trillion)
+  plan = plan_of(pcg(), 42, workers: 100_000, stride: trillion, length: trillion)
   expect plan.batch(nat(0), nat(1000), nat(999_999_999)) == stream(14221423350638679266, 1000)
   expect plan.batch(nat(0), nat(1000), nat(1_000_000_000)) fails BadBatch.no_such_batch(batches)
     and batches == nat(1_000_000_000)
@@ -87,6 +90,67 @@ test "a last batch keeps its size if no other worker is in the way" {
 
   alone = plan_of(each(small(), doubling()), seed: 1, workers: 1, stride: 4, length: 4)
   expect batches_of(alone, 0, size: 1000, count: 1) == [stream(1, 1000)]
+}
+
+test "a size beyond the stream's length hands out the whole stream in one batch" {
+  plan = plan_of(pcg(), 42, workers: 4, stride: 1000, length: 1000)
+  expect batches_of(plan, 3, size: trillion, count: 1) == [stream(11011015376732848130, 1000)]
+
+  gaps = plan_of(pcg(), 42, workers: 4, stride: 1000 * trillion, length: 1000)
+  expect batches_of(gaps, 0, size: trillion, count: 1) == [stream(42, 1000)]
+  expect batches_of(gaps, 3, size: trillion, count: 1) == [stream(14205251896856117290, 1000)]
+}
+
+test "a last batch is separate from a run that starts where the plan ends" {
+  plan = plan_of(pcg(), 42, workers: 4, stride: 1000, length: 1000)
+  last = plan.batch(nat(3), size: nat(300), number: nat(3))
+  expect last == stream(10315143664948951894, 100)
+
+  next_run = stream(10187171922774306634, 1000)
+  expect next_run.start == pcg().jump(42, 4000)
+  expect pcg().compare_streams(last, next_run) == :separate
+}
+
+test "adding a worker doesn't change another's batches" {
+  plan = plan_of(pcg(), 42, workers: each(4, 5), stride: 1_000_000, length: 1_000_000)
+  batches = batches_of(plan, worker: 3, size: 4096, count: 245)
+  expect batches[243] == stream(6816768271487168490, 4096)
+  expect batches[244] == stream(8016622297469960170, 576)
+}
+
+test "the end of a particle's last batch traces back to it" {
+  plan = plan_of(particle_code(), 19073486328125, 1_000_000_000, stride: 152917, length: 1000)
+  expect plan.batch(nat(5), size: nat(300), number: nat(3)) == stream(165986928691577, 100)
+  expect particle_code().jump(165986928691577, 99) == 219813595306365
+  expect plan.trace(219813595306365) == origin(5, 999)
+}
+
+test "the batches of a whole cycle draw no state twice" {
+  plan = plan_of(small(), seed: 0, workers: 1, stride: 16, length: 16)
+  expect batches_of(plan, worker: 0, size: 5, count: 4)
+    == [stream(0, 5), stream(13, 5), stream(14, 5), stream(3, 1)]
+}
+
+test "the last worker on a tail stops where its stream does" {
+  plan = plan_of(doubling(), seed: 1, workers: 2, stride: 4, length: 4)
+  expect batches_of(plan, worker: 0, size: 3, count: 2) == [stream(1, 3), stream(8, 1)]
+  expect batches_of(plan, worker: 1, size: 3, count: 2) == [stream(16, 3), stream(128, 1)]
+}
+
+test "so does the last of 2^127 workers" {
+  (zero, length) = (U256.from_u64(0), two_to_the(128))
+  plan = Plan.new(widest(), zero, two_to_the(127), stride: length, length: length)
+  number = counts.divide(minus(length, nat(1)), nat(3)).quotient
+  start = widest().jump_far(zero, minus(two_to_the(255), nat(1)).to_integer())
+  expect plan.batch(minus(two_to_the(127), nat(1)), nat(3), number) == Stream.new(start, 1)
+}
+
+test "so does a lone worker whose stream is longer than its cycle" {
+  randu = Lcg<u64>.new(65539, 0, bits: 31)
+  plan = plan_of(randu, seed: 1, workers: 1, stride: trillion, length: trillion)
+  expect batches_of(plan, worker: 0, size: 600_000_000_000, count: 2)
+    == [stream(1, 600_000_000_000), stream(1837023233, 400_000_000_000)]
+  expect plan_of(randu, 1, 2, trillion, trillion) fails :too_many_workers(most) and most == nat(1)
 }
 
 // Steps through a worker's stream, a batch at a time.
