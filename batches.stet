@@ -73,6 +73,69 @@ pub proof fn batches_skip_nothing<W: Word>(
   batch_is_walk(plan.spacing(), worker.value(), number.value() * size.value(), steps)
 }
 
+// Every state of a batch is the stream's own at that place, and comes before the next batch starts.
+pub proof fn batches_add_nothing<W: Word>(
+  plan: Plan<W>,
+  worker: Nat,
+  size: Nat,
+  number: Nat,
+  steps: Int,
+) {
+  require plan.batch(worker, size, number) succeeds
+
+  spec batch = plan.batch(worker, size, number)
+  spec position = number.value() * size.value() + steps
+
+  require 0 <= steps < batch.length.value()
+
+  claim steps < size.value(), position < plan.length.value()
+  claim plan.generator.recurrence().after(batch.start.number(), steps)
+    == plan.spacing().state(worker.value(), position)
+
+  batch_is_walk(plan.spacing(), worker.value(), number.value() * size.value(), steps)
+}
+
+// Every state of a batch traces to that batch's worker.
+pub proof fn batches_trace_to_their_worker<W: Word>(
+  plan: Plan<W>,
+  worker: Nat,
+  size: Nat,
+  number: Nat,
+  steps: Int,
+  state: W,
+) {
+  require plan.batch(worker, size, number) succeeds
+
+  spec batch = plan.batch(worker, size, number)
+
+  require 0 <= steps < batch.length.value()
+  require state.number() == plan.generator.recurrence().after(batch.start.number(), steps)
+
+  claim plan.trace(state) succeeds
+  claim plan.trace(state) is some(origin) and origin.worker.value() == worker.value()
+
+  batches_add_nothing(plan, worker, size, number, steps)
+}
+
+// Two plans that differ only in their number of workers give the same batches to any worker that
+// they both have.
+pub proof fn batches_ignore_other_workers<W: Word>(
+  plan: Plan<W>,
+  other: Plan<W>,
+  worker: Nat,
+  size: Nat,
+  number: Nat,
+) {
+  require plan.spacing() == other.spacing()
+  require plan.batch(worker, size, number) succeeds, worker.value() < other.workers.value()
+
+  claim other.batch(worker, size, number) succeeds
+  claim other.batch(worker, size, number).start.number()
+    == plan.batch(worker, size, number).start.number()
+  claim other.batch(worker, size, number).length.value()
+    == plan.batch(worker, size, number).length.value()
+}
+
 // No batch of one worker shares a state with any batch of another, whatever their sizes.
 pub proof fn batches_are_apart<W: Word>(
   plan: Plan<W>,

@@ -153,28 +153,6 @@ test "so does a lone worker whose stream is longer than its cycle" {
   expect plan_of(randu, 1, 2, trillion, trillion) fails :too_many_workers(most) and most == nat(1)
 }
 
-// Steps through a worker's stream, a batch at a time.
-fn plain_batches(
-  tiny: TinyLcg,
-  streams: [List<u64>],
-  worker: Size,
-  size: Size,
-) -> List<Stream<u64>> {
-  var batches = List<Stream<u64>>(), start = streams[worker][0], left = streams[worker].size
-  while left > 0 {
-    states = tiny.walk(start, size + 1)
-    is_shared = states[..size].any(state => {
-      plain_origin(streams, state) is some(holder) and holder.worker != nat(worker)
-    })
-
-    batches.push(stream(start, u64(if is_shared { left } else { size })))
-    start = states[size]
-    left -= size
-  }
-
-  batches
-}
-
 fn expect_plain_batches(tiny: TinyLcg, seed: u64, stride: Size, length: Size, sizes: [Size]) {
   generator = Lcg.new(tiny.multiplier, tiny.increment, tiny.bits)
   streams = plain_streams(tiny, seed, stride, length)
@@ -183,13 +161,13 @@ fn expect_plain_batches(tiny: TinyLcg, seed: u64, stride: Size, length: Size, si
     var drawn_by = Map<u64, Size>()
     for worker in 0..workers {
       for size in sizes {
-        expected = plain_batches(tiny, streams[..workers], worker, size)
+        expected = streams[worker].chunks(size).map(states => stream(states[0], u64(states.size)))
         batches = batches_of(plan, worker, size, expected.size)
         expect batches == expected
 
-        // Whatever sizes they ask for, workers draw all their own states and none of another's.
+        // Whatever sizes they ask for, workers draw exactly their own states and none of another's.
         drawn = batches.flat_map(batch => tiny.walk(batch.start, counts.to_int(batch.length)))
-        expect drawn[..length] == streams[worker]
+        expect drawn == streams[worker]
         for state in drawn { expect drawn_by.get_or_insert(state, worker) == worker }
       }
     }
