@@ -1,7 +1,7 @@
 # Notes
 
 ## Open questions
-- **Should a last batch always stop at the end of its worker's stream?** The ticket on batches gives every batch the full size. If the size doesn't divide the plan's length, the last one then runs past the stream, and can draw another worker's states, against rule 6. With stride 8, length 8 and size 3, worker 0's batch 2 would hold worker 1's first state. So a last batch stops at the end of the stream if it would otherwise share a state with another worker, and keeps the full size in every other case. That leaves two things to decide on: workers of one plan can draw different numbers of states, and a state that's drawn past the end of a stream may trace to no worker (rule 8). Always stopping would end both.
+None.
 
 ## Rules that must always hold
 1. A jump lands on exactly the state that single steps would reach, however far it goes.
@@ -13,7 +13,9 @@
 7. A stream in a list is called separate exactly when it shares no state with any other, and every overlap that's named is real and the earliest.
 8. Tracing any state of a worker's stream names that worker, and tracing any other state names none.
 9. A batch starts on exactly the state that its worker would reach by single steps.
-10. A worker's batches, taken in order, go through its whole stream, and skip nothing.
+10. A worker's batches, taken in order, are exactly its stream: nothing is skipped, and nothing is added.
+11. Every state of a batch traces to that batch's worker.
+12. A worker's batches don't depend on how many workers the plan has.
 
 ## Other rules
 - A backward jump is refused for every state of a step that can't be inverted, even a state that has just one before it. A jump of 0 steps isn't backward.

@@ -87,9 +87,7 @@ test "a state from a crash log leads to its worker" {
 }
 ```
 
-**Hand out batches.** A worker's batch b starts b times the size steps after the worker does, and its length is the size. Batches are numbered from 0, and a worker has as many as it takes to cover its stream.
-
-If the size doesn't divide the plan's length, the last batch runs past the end of the stream, where `trace` doesn't follow it. But if it would then share a state with another worker, it stops at the end of the stream instead. So draw as many states as the batch's `length` says.
+**Hand out batches.** A worker's batch b starts b times the size steps after the worker does, and its length is the size, or what's left of the stream if that's less. So draw as many states as the batch's `length` says. Batches are numbered from 0, and a worker has as many as it takes to cover its stream.
 
 ```stet
 import big { Nat }
@@ -106,7 +104,7 @@ test "one bad batch is run again alone" {
   expect plan.batch(worker, size, number: trillion) fails BadBatch.no_such_batch(batches)
     and batches == Nat.from_u64(1_000_000_000)
 
-  // Three states would run into worker 1, so this last batch has only one.
+  // Only one state of the stream is left for this last batch.
   expect plan.batch(worker, size: Nat.from_u64(3), number: Nat.from_u64(333_333_333_333)).length
     == Nat.from_u64(1)
 }
@@ -206,8 +204,10 @@ The rules are about states, and a stream's first state is its start. If your gen
 - No two workers of a plan share a state. A plan is refused as `:seed_too_wide` if its seed doesn't fit, and otherwise only if two workers would share a state. That refusal gives exactly the most workers that wouldn't.
 - Worker k's stream starts k strides after the seed, and has the plan's length. Asking for it is refused exactly when the plan has no such worker.
 - Tracing a state of a worker's stream names that worker and the state's earliest position there, and tracing any other state names none. It's refused exactly when the state doesn't fit.
-- Batch b starts on exactly the state that its worker reaches in b times the size single steps. Its length is the size, unless it would then share a state with another worker's stream, in which case it ends where its own stream does.
-- A worker's batches, taken in order, hold every state of its stream at the right position. The last may hold more, past the end of the stream. Those states may repeat the worker's own, or trace to no worker.
+- Batch b starts on exactly the state that its worker reaches in b times the size single steps. Its length is the size, or what's left of the stream if that's less.
+- A worker's batches, taken in order, are exactly its stream: nothing is skipped, and nothing is added.
+- Every state of a batch traces to that batch's worker.
+- A worker's batches are the same in plans that differ only in their number of workers.
 - No batch of one worker shares a state with another worker's stream or batches, even if they ask for different sizes.
 - A batch is refused exactly when the plan has no such worker, the size is 0, or it would start at or past the stream's length. The refusal is the first of those that applies, and the number of batches that it gives is the fewest that cover the stream.
 

@@ -3,8 +3,8 @@
 part of plan
 
 // Returns the batch that starts number * size steps after the worker does. A worker has as many
-// batches as it takes to cover its stream, and each has `size` states. But a last batch that would
-// then share a state with another worker stops at the end of the stream.
+// batches as it takes to cover its stream, and each has `size` states, or what's left of the stream
+// if that's less.
 pub fn Plan.batch(self, worker: Nat, size: Nat, number: Nat) -> Stream<W>
     fails NoSuchWorker | BadBatch {
   spec spacing = @spacing()
@@ -24,11 +24,7 @@ pub fn Plan.batch(self, worker: Nat, size: Nat, number: Nat) -> Stream<W>
   }
 
   claim if succeeds {
-    if spacing.is_alone(@workers.value(), worker.value(), first + size.value()) {
-      result.length == size
-    } else {
-      result.length.value() == spacing.length - first and result.length.value() < size.value()
-    }
+    result.length.value() == min(size.value(), spacing.length - first)
   }
 
   claim terminates
@@ -42,13 +38,8 @@ pub fn Plan.batch(self, worker: Nat, size: Nat, number: Nat) -> Stream<W>
   done = number.mul(size)
   left = difference(@length, done)
   start = @generator.jump_far(whole.start, done.to_integer()) catch _ { panic("the start fits") }
-  proof {
-    cycles.steps_add(spacing.rule, spacing.seed, worker.value() * spacing.stride, first)
-    alone_within_stream(spacing, @workers.value(), worker.value(), first + size.value())
-  }
-
-  must_stop = is_less(left, size) and @runs_into_another(worker, done.add(size))
-  Stream { start, length: if must_stop { left } else { size } }
+  proof cycles.steps_add(spacing.rule, spacing.seed, worker.value() * spacing.stride, first)
+  Stream { start, length: smaller(size, left) }
 }
 
 // Every position of a worker's stream is in a batch, at the place where taking the batches in
@@ -154,34 +145,5 @@ pub proof fn batches_are_apart<W: Word>(
 
   (spacing, workers) = (plan.spacing(), plan.workers.value())
   (a_done, b_done) = (a_number.value() * a_size.value(), b_number.value() * b_size.value())
-
-  // Each batch either stays within its stream, or was found to be clear of the other streams.
-  alone_within_stream(spacing, workers, a.value(), a_done + first.length.value())
-  alone_within_stream(spacing, workers, b.value(), b_done + second.length.value())
-  lone_batches_are_apart(spacing, workers, a.value(), a_done, first, b.value(), b_done, second)
-}
-
-// Whether this worker would enter another's stream, if it drew `count` states. It could only do so
-// through the other's start.
-fn Plan.runs_into_another(self, worker: Nat, count: Nat) -> Bool {
-  spec spacing = @spacing()
-  proved require worker.value() < @workers.value() and 0 < spacing.length < count.value()
-  claim result == not spacing.is_alone(@workers.value(), worker.value(), count.value())
-
-  if @generator.is_invertible() {
-    // Look for a worker that starts from 1 to `reach` steps after this one. That stays short of a
-    // whole period, so that this worker doesn't find itself.
-    period = @generator.period(@seed) catch _ { panic("the seed fits") }
-    reach = difference(smaller(count, period), one())
-    found = first_holder(worker.mul(@stride).add(reach), @stride, reach, period)
-    proof alone_on_cycle(spacing, @workers.value(), worker.value(), count.value(), found)
-    return found is some(other) and is_less(other, @workers)
-  }
-
-  // On a tail, the next worker's start comes before any other.
-  next = worker.add(one())
-  proof alone_on_tail(spacing, @workers.value(), worker.value(), count.value())
-  if not is_less(next, @workers) { return false }
-  gap = @generator.distance(@start_of(worker), @start_of(next)) catch _ { panic("the starts fit") }
-  gap is some(steps) and is_less(steps, count)
+  parts_of_streams_are_apart(spacing, workers, a.value(), a_done, first, b.value(), b_done, second)
 }

@@ -77,19 +77,19 @@ test "a last batch stops at the end of the stream, sooner than run into another 
 
   // Worker 0 would reach the end of the tail, which is worker 1's, long before a stride is up.
   tail = Plan.new(doubling(), 1, nat(2), stride: two_to_the(1000), length: nat(5))
-  expect batches_of(tail, 0, size: 4, count: 2) == [stream(1, 4), stream(16, 4)]
+  expect batches_of(tail, 0, size: 4, count: 2) == [stream(1, 4), stream(16, 1)]
   expect batches_of(tail, 0, size: 9, count: 1) == [stream(1, 5)]
 }
 
-test "a last batch keeps its size if no other worker is in the way" {
+test "it stops there even if no other worker is in the way" {
   gaps = plan_of(small(), seed: 0, workers: 2, stride: 8, length: 5)
-  expect batches_of(gaps, 0, size: 4, count: 2) == [stream(0, 4), stream(12, 4)]
+  expect batches_of(gaps, 0, size: 4, count: 2) == [stream(0, 4), stream(12, 1)]
 
   last = plan_of(small(), seed: 0, workers: 2, stride: 4, length: 4)
-  expect batches_of(last, 1, size: 3, count: 2) == [stream(12, 3), stream(11, 3)]
+  expect batches_of(last, 1, size: 3, count: 2) == [stream(12, 3), stream(11, 1)]
 
   alone = plan_of(each(small(), doubling()), seed: 1, workers: 1, stride: 4, length: 4)
-  expect batches_of(alone, 0, size: 1000, count: 1) == [stream(1, 1000)]
+  expect batches_of(alone, 0, size: 1000, count: 1) == [stream(1, 4)]
 }
 
 test "a size beyond the stream's length hands out the whole stream in one batch" {
@@ -195,7 +195,7 @@ test "so are the batches of 8-bit generators" (
   for length in [3, 5, 9, 40] { expect_plain_batches(tiny, seed, stride, length, [2, 7, 30]) }
 }
 
-// Two workers have half of the longest cycle each, or a gap of one state after their streams.
+// Two workers have half of the longest cycle each, with a gap of one state after their streams.
 fn expect_wide_batches<W: Word + Convertible>(edit rng: random.Rng, bits: Size) {
   half = two_to_the(bits - 1)
   multiplier = number_below(edit rng, half.shr(1)).shl(2).add(nat(1))
@@ -205,15 +205,15 @@ fn expect_wide_batches<W: Word + Convertible>(edit rng: random.Rng, bits: Size) 
   seed = number_below(edit rng, half)
   plan = Plan.new(generator, W.low_bits_of(seed), nat(2), half, length: minus(half, nat(1)))
 
-  // Batches of a power of two fill the gap, and those of twice the stride would overrun it.
+  // Full batches of a power of two would fill the gap, and one of twice the stride would cross it.
   size = two_to_the(rng.between(1, bits - 1))
   last = minus(counts.divide(half, size).quotient, nat(1))
   start = W.low_bits_of(plain.by_formula(seed, half.add(last.mul(size))))
-  expect plan.batch(nat(1), size, last) == Stream { start, length: size }
+  expect plan.batch(nat(1), size, last) == Stream { start, length: minus(size, nat(1)) }
   expect plan.batch(nat(1), half.shl(1), nat(0)) == plan.stream(nat(1))
 }
 
-test "at every width, a last batch may fill a gap, but not cross it" {
+test "at every width, a last batch stays out of the gap after its stream" {
   var rng = random.new(1)
   for bits in 3..=256 {
     if bits <= 64 { expect_wide_batches<u64>(edit rng, bits) }

@@ -26,13 +26,3 @@ pub spec fn Spacing.has_room(self, workers: Int) -> Bool {
     every a in 0..b { @are_apart(a, b) }
   }
 }
-
-// Whether this worker could draw `count` states, and none would be in another's stream.
-pub spec fn Spacing.is_alone(self, workers: Int, worker: Int, count: Int) -> Bool {
-  opaque
-  every other in 0..workers {
-    every i in 0..count {
-      every j in 0..@length { other == worker or @state(worker, i) != @state(other, j) }
-    }
-  }
-}

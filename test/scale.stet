@@ -87,24 +87,24 @@ fn time_plans() {
   time_plan("a golden stride", one.shl(200), stride: golden_stride(), length: one.shl(32))
 }
 
-// Worker 0's last batch has just one state of the stream, so it has to look out for other workers.
-fn time_last_batch(name: Str, multiplier: u64, workers: Nat, stride: Nat, size: Nat, kept: Nat) {
+// Worker 0's last batch has just one state of the stream left, however large the size is.
+fn time_last_batch(name: Str, multiplier: u64, workers: Nat, stride: Nat, size: Nat) {
   generator = Lcg.new(U256.from_u64(multiplier), U256.from_u64(1), bits: 256)
   length = size.mul(size).add(Nat.from_u64(1))
   plan = Plan.new(generator, U256.from_u64(0), workers, stride, length)
   expect_quick(name, 500ms, () => {
     batch = plan.batch(Nat.zero(), size, number: size) catch _ { return false }
-    batch.length == kept
+    batch.length == Nat.from_u64(1)
   })
 }
 
 fn time_batches() {
   one = Nat.from_u64(1)
   (short, huge) = (one.shl(16), Nat.from_u64(3).pow(63_093))
-  time_last_batch("a batch in a golden gap", 5, one.shl(200), golden_stride(), short, kept: short)
-  time_last_batch("a batch with no gap", 5, one.shl(200), one.shl(32).add(one), short, kept: one)
-  time_last_batch("a batch of 100,000 bits", 5, one, huge, huge, kept: huge)
-  time_last_batch("the same on a tail", 2, one, huge, huge, kept: huge)
+  time_last_batch("a batch in a golden gap", 5, one.shl(200), golden_stride(), short)
+  time_last_batch("a batch with no gap", 5, one.shl(200), one.shl(32).add(one), short)
+  time_last_batch("a batch of 100,000 bits", 5, one, huge, huge)
+  time_last_batch("the same on a tail", 2, one, huge, huge)
 }
 
 fn main() {
