@@ -68,6 +68,33 @@ test "a stream for each of a billion particles" {
 }
 ```
 
+**Check for repeats.** Only sharing between workers is refused, so a plan that's accepted may still have a worker that repeats its own states. Check for that before you draw:
+
+- **With an odd multiplier,** a worker repeats exactly when the length is more than `generator.period(seed)`. Its stream then holds the whole cycle, so the plan has room for only one worker.
+- **With an even multiplier,** the generator comes within `bits` steps to a state that steps to itself, and stays there. `period` is always 1, so it can't tell you when. Find that state by `generator.jump(seed, generator.bits)`, and give it to the plan's `trace`. A worker repeats exactly when it holds that state at a position below length - 1. Only the last worker can.
+
+```stet
+import big { Nat }
+import me/jumpahead { Lcg, Origin, Plan }
+
+test "RANDU's one worker goes round over 1,800 times" {
+  randu = Lcg<u64>.new(multiplier: 65539, increment: 0, bits: 31)
+  trillion = Nat.from_u64(1_000_000_000_000)
+  plan = Plan.new(randu, seed: 1, workers: Nat.from_u64(1), stride: trillion, length: trillion)
+  expect plan.length.compare(randu.period(plan.seed)) > 0  // The period is 2^29.
+}
+
+test "the last worker draws 32, 64, 128, 0 and 0" {
+  doubling = Lcg<u64>.new(multiplier: 2, increment: 0, bits: 8)
+  five = Nat.from_u64(5)
+  plan = Plan.new(doubling, seed: 1, workers: Nat.from_u64(2), stride: five, length: five)
+
+  // Worker 1 gets there at position 3, and its stream goes on to position 4.
+  end = doubling.jump(plan.seed, doubling.bits)
+  expect plan.trace(end) == Origin { worker: Nat.from_u64(1), position: Nat.from_u64(3) }
+}
+```
+
 **Trace a state.** A plan says which worker's stream holds a state, and its earliest position there.
 
 ```stet
@@ -223,6 +250,7 @@ Making a generator or a plan always ends, and never panics. The same goes for `s
 
 - **Which failure names a bad recipe or a state that doesn't fit,** the count in a `NoSuchWorker`, and every failure's message.
 - **That the two plain descriptions are what real generators do.** The tests compare the package with separate plain versions, and with known outputs of Java's generator, RANDU, Marsaglia's xorshifts, xoshiro256 and the Mersenne Twister.
+- **The two checks for a worker that repeats its own states.** The calls that they make are proved, and the checks themselves are compared with single steps on generators of up to 8 bits.
 - **The memory that an Xorshift needs.** The tests hold it under n²/2 bytes, at every width of word for 2,048 bits of state, and in one-bit words for 9,689.
 - **That lists, plans and batches are quick.** test/scale.stet allows 5 s for each of nine hard lists of 100,000 64-bit streams, half a second to make, ask and trace each of three huge 256-bit plans, and half a second for each of four hard last batches.
 

@@ -40,7 +40,8 @@ pub spec fn spacing_of<W: Word>(generator: Lcg<W>, seed: W, stride: Nat, length:
 // The worker whose stream holds a state, and the state's earliest position there.
 pub data Origin { worker: Nat, position: Nat }
 
-// Gives worker k the `length` states that start k * stride steps after the seed.
+// Gives worker k the `length` states that start k * stride steps after the seed. Only sharing
+// between workers is refused, so a worker may repeat its own states.
 pub fn Plan.new(generator: Lcg<W>, seed: W, workers: Nat, stride: Nat, length: Nat) -> Plan<W>
     fails BadPlan {
   spec asked = spacing_of(generator, seed, stride, length)

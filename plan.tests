@@ -50,6 +50,17 @@ fn plain_origin(streams: [List<u64>], state: u64) -> Origin? {
   none
 }
 
+// Whether this worker repeats its own states, by the checks that README.md gives.
+fn is_said_to_repeat(plan: Plan<u64>, worker: Size) -> Bool {
+  generator = plan.generator
+  if generator.is_invertible() { return is_less(generator.period(plan.seed), plan.length) }
+
+  end = generator.jump(plan.seed, generator.bits)
+  plan.trace(end) is some(holder)
+    and holder.worker == nat(worker)
+    and is_less(holder.position, minus(plan.length, nat(1)))
+}
+
 fn expect_plain_plan(tiny: TinyLcg, seed: u64, stride: Size, length: Size) {
   generator = Lcg.new(tiny.multiplier, tiny.increment, tiny.bits)
   streams = plain_streams(tiny, seed, stride, length)
@@ -58,6 +69,10 @@ fn expect_plain_plan(tiny: TinyLcg, seed: u64, stride: Size, length: Size) {
   plan = plan_of(generator, seed, streams.size, stride, length)
   for worker, states in streams {
     expect plan.stream(nat(worker)) == Stream.new(states[0], u64(length))
+
+    repeats = Set.of(states).size < length
+    expect is_said_to_repeat(plan, worker) == repeats
+    if repeats { expect worker == streams.size - 1 }
   }
 
   for workers in [streams.size / 2, streams.size] {
