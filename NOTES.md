@@ -29,4 +29,5 @@ None.
 - A recipe that reads a scratch word before setting it is refused, since a value that's carried between steps belongs in the state.
 - A shift-and-xor recipe is refused if it has more than 2^56 words, counting scratch words. That's its only limit on size.
 - README.md has to say that a plan is refused only for sharing between workers, when a worker repeats its own states, with an odd multiplier and with an even one, and how to check for that beforehand.
+- README.md has to say that a step that drops bits can't be inverted, that this covers well-known generators, and that the way to an earlier state is then to jump forward from the seed.
 - README.md has to say that a recipe that's too large for memory isn't refused, and that the largest well-mixed recipes may be slow to make. The owner accepts both on that condition.

@@ -158,6 +158,10 @@ test "xorshift32 comes full circle" {
 }
 ```
 
+**Not every generator can jump backward.** A step that drops some bits of its state can't be inverted, even if the generator never uses those bits, so a backward jump is refused as `:not_invertible`. That covers well-known generators: both Mersenne Twisters, WELL19937a, WELL44497a, taus88, LFSR113 and LFSR258. It also covers an Lcg with an even multiplier. `is_invertible()` says whether yours can go back.
+
+If it can't, reach an earlier state by jumping forward from the seed by fewer steps. The state 1,000 steps before a crash at step n is `generator.jump(seed, n - 1000)`, so keep the seed, and count the steps.
+
 ## Calls
 
 | Call | Kind | What it returns |

@@ -90,6 +90,31 @@ test "a step that does nothing can be undone, and one that loses bits can't" {
   expect shifter.jump([2], -1) fails :not_invertible
 }
 
+// One word of taus88: x = (x with its low `dropped` bits cleared) << c ^ ((x << a) ^ x) >> b.
+fn taus_word(word: Int, a: Int, b: Int, c: Int, dropped: Int) -> List<Operation> {
+  scratch = 3
+  [
+    :set(scratch, :left(word, a)),
+    :xor(scratch, :word(word)),
+    :set(word, :right(word, dropped)),
+    :set(word, :left(word, dropped + c)),
+    :xor(word, :right(scratch, b)),
+  ]
+}
+
+test "taus88 can't jump backward, so an earlier state is reached from the seed" {
+  operations = taus_word(0, 13, 19, 12, 1) + taus_word(1, 2, 25, 4, 3) + taus_word(2, 3, 11, 17, 4)
+  taus88 = Xorshift.new(32, 3, operations, scratch_words: 1)
+  seed: List<u64> = [341, 341, 341]
+
+  // This is the draw that Boost checks its taus88 by.
+  later = taus88.jump(seed, 10_000)
+  expect later[0] ^ later[1] ^ later[2] == 3535848941
+
+  expect taus88.jump(later, -1) fails :not_invertible
+  expect taus88.step(taus88.jump(seed, 9_999)) == later
+}
+
 fn Recipe.every_state(self) -> List<List<u64>> {
   List.filled_by(1 << (@words * @word_bits), number => {
     List.filled_by(@words, word => u64((number >> (word * @word_bits)) % (1 << @word_bits)))
