@@ -31,3 +31,4 @@ None.
 - README.md has to say that a plan is refused only for sharing between workers, when a worker repeats its own states, with an odd multiplier and with an even one, and how to check for that beforehand.
 - README.md has to say that a step that drops bits can't be inverted, that this covers well-known generators, and that the way to an earlier state is then to jump forward from the seed.
 - README.md has to say that a recipe that's too large for memory isn't refused, and that the largest well-mixed recipes may be slow to make. The owner accepts both on that condition.
+- README.md has to say how a jump's time grows with the size of the state and of the count, with the Twister's measured times for a trillion steps and for a count as wide as its state.

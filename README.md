@@ -205,6 +205,13 @@ Checking n streams takes time that grows as n log n, and memory that grows as n,
 
 Making an Xorshift with n bits of state needs about n²/4 bytes, whatever the width of its words, and time that can grow as n³. The time depends on the recipe too: the Mersenne Twister takes 0.2 s, and WELL19937a, which is the same size, takes over half a minute. A recipe that's too large for the machine isn't refused, so the program runs out of memory.
 
+**A large Xorshift is slow to jump, too.** A jump does one squaring for each bit of its count, and a squaring's time grows as n². So twice the bits in the count take twice as long, and twice the bits of state take four times as long, or more once the generator outgrows the processor's cache. For a count as wide as the state, the time grows as n³. Each jump also takes up to n single steps. These times are from separate runs, in which the Xorshifts in the first table took about 1.5 times as long as it says.
+
+| Generator | Bits of state | A trillion steps | 2^128 - 1 steps | A count as wide as the state |
+|-|-|-|-|-|
+| Mersenne Twister | 19,968 | 0.1 s | 0.3 s | 35 s |
+| `x[i] = x[i - 4423] ^ x[i - 2098]`, in 32-bit words | 141,536 | 7 s | 19 s | Not run. At 0.14 s a bit, over 5 hours |
+
 ## What's proved
 
 The claims compare the package with two plain descriptions that take one step at a time: recurrence.stet for an Lcg, and shift_recipe.stet for an Xorshift. spacing.stet says what a plan lays out, in terms of the first. The claims hold for every recipe, state, count and list, and for each of an Lcg's three sizes of word. The reasoning is in proofs/, and it relies on the claims of Stet's `big` and standard library.
