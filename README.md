@@ -201,7 +201,7 @@ These times are from bench/main.stet, on one core of a recent Xeon. Make a gener
 | 128-bit Lcg | 13 µs | 3 µs | 0.2 s |
 | 256-bit Lcg | 30 µs | 5 µs | 0.35 s |
 
-Checking n streams takes time that grows as n log n, and memory that grows as n, however they overlap. An even multiplier is slower: up to 0.3 s for 100,000 streams at 64 bits, and 2.3 s at 256. A plan keeps only its generator and the numbers that it was made from. Its calls take under a millisecond with 2^256 workers, and about 10 ms if the counts have a million bits. A batch takes 0.3 s if the plan's length has 20 million bits, and 1.7 s at 100 million.
+Checking n streams takes time that grows as n log n, and memory that grows as n, however they overlap. An even multiplier is slower: up to 0.3 s for 100,000 streams at 64 bits, and 2.3 s at 256. A plan keeps only its generator and the numbers that it was made from. Its calls take under a millisecond with 2^256 workers, and about 10 ms if the counts have a million bits. A batch takes 0.1 to 0.9 s if the plan's length has 20 million bits, and 0.5 to 5 s at 100 million, depending on its size.
 
 Making an Xorshift with n bits of state needs about n²/4 bytes, whatever the width of its words, and time that can grow as n³. The time depends on the recipe too: the Mersenne Twister takes 0.2 s, and WELL19937a, which is the same size, takes over half a minute. A recipe that's too large for the machine isn't refused, so the program runs out of memory.
 
