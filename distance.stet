@@ -158,55 +158,3 @@ fn Lcg.distance_on_tail(self, start: W, end: W) -> Nat? {
   proof cycles.is_off_tail(rule, from, to)
   none
 }
-
-// Says whether two streams of this generator share a state, and if so, where.
-pub fn Lcg.compare_streams(self, first: Stream<W>, second: Stream<W>) -> Verdict fails Refusal {
-  claim succeeds == (@is_state(first.start) and @is_state(second.start))
-  claim if succeeds { result.is_right(@recurrence(), first, second) }
-  claim terminates
-  claim never panics
-
-  @check(first.start)
-  @check(second.start)
-  if not @is_invertible() { return @compare_tails(first, second) }
-
-  gap = @distance_on_cycle(first.start, second.start) else {
-    proof cycles_are_apart(@recurrence(), first, second)
-    return :separate  // Two different cycles have no state in common.
-  }
-
-  period = @period(first.start)
-
-  // allow(slow-guard): the loop compares at most five limbs.
-  verdict = streams.compare_on_cycle(period, gap, first.length, second.length)
-  proof places_settle_verdict(@recurrence(), first, second, period, gap, verdict)
-  verdict
-}
-
-// Tails can merge without either passing through the other's start, so each of the first stream's
-// states has to be looked for. It has no new ones after `bits` steps.
-fn Lcg.compare_tails(self, first: Stream<W>, second: Stream<W>) -> Verdict {
-  spec rule = @recurrence()
-  proved require not @is_invertible() and @is_state(first.start) and @is_state(second.start)
-  claim result.is_right(rule, first, second)
-
-  var state = first.start
-  for count in 0..@bits + 1 {
-    invariant state.number() == rule.after(first.start.number(), count)
-    invariant count <= first.length.value() and are_apart(rule, first, count, second)
-
-    steps = Nat.from_u64(u64(count))
-    proof steps.equals_by_value(first.length)
-    if steps == first.length { return :separate }
-
-    distance = @distance_on_tail(second.start, state)
-    if distance is some(found) and found.compare(second.length) < 0 {
-      return :overlapping(Meeting { first: steps, second: found })
-    }
-
-    state = @next(state)
-  }
-
-  proof tail_stays_apart(rule, first, second)
-  :separate
-}

@@ -4,6 +4,7 @@
 pub module
 
 import ./lcg
+import ./pair_verdicts
 import ./plan
 import ./problems
 import ./recurrence
@@ -25,8 +26,8 @@ pub type Recurrence = recurrence.Recurrence
 pub type Steps = recurrence.Steps
 
 pub type Stream<W: Word> = streams.Stream<W>
-pub type Verdict = streams.Verdict
-pub type Meeting = streams.Meeting
+pub type Verdict = pair_verdicts.Verdict
+pub type Meeting = pair_verdicts.Meeting
 pub type Finding = streams.Finding
 pub type Overlap = streams.Overlap
 

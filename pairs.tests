@@ -1,4 +1,3 @@
-import ./lcg { Lcg }
 import ./numbers { minus, nat, two_to_the }
 import ./plain_lcg { TinyLcg, every_tiny_lcg }
 import ./u256 { U256 }
