@@ -4,6 +4,7 @@
 pub module
 
 import ./lcg
+import ./list_findings
 import ./pair_verdicts
 import ./plan
 import ./problems
@@ -28,8 +29,8 @@ pub type Steps = recurrence.Steps
 pub type Stream<W: Word> = streams.Stream<W>
 pub type Verdict = pair_verdicts.Verdict
 pub type Meeting = pair_verdicts.Meeting
-pub type Finding = streams.Finding
-pub type Overlap = streams.Overlap
+pub type Finding = list_findings.Finding
+pub type Overlap = list_findings.Overlap
 
 // Evenly spaced streams of an Lcg, for any number of workers.
 pub type Plan<W: Word> = plan.Plan<W>

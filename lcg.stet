@@ -5,12 +5,13 @@
 // bit that's set in its count. The arithmetic runs at the word's full width, and only the answer is
 // cut down to `bits`, since high bits never affect lower ones.
 
-part distance, pairs, lists, tails
-part proofs/distance, proofs/lcg, proofs/lists, proofs/pairs, proofs/tails
+part distance, pairs, lists, lists_on_cycles, lists_on_tails
+part proofs/lcg, proofs/distance, proofs/pairs, proofs/lists_on_cycles, proofs/lists_on_tails
 
 import big { Integer, Nat }
 import masks
 import ./counts { is_less, one, smaller, to_int }
+import ./list_findings { Finding, Overlap, are_right, is_alone }
 import ./pair_verdicts { Meeting, Verdict }
 import ./problems { BadRecipe, BadStream, Refusal }
 import ./proofs/cycles
@@ -18,7 +19,7 @@ import ./proofs/homes
 import ./proofs/twos { twos, twos_of_fewer, twos_of_remainders, twos_of_small }
 import ./recurrence { Recurrence, Steps }
 import ./spans { Span, check_spans, is_holder_found, is_next_start, is_right_on_line, is_unheld }
-import ./streams { Finding, Overlap, Stream, are_apart, are_right, is_alone }
+import ./streams { Stream, are_apart }
 import ./word { Word }
 
 // Some number of steps, taken as one.

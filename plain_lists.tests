@@ -1,7 +1,7 @@
 // A slow and obvious check of a list of streams, given every state of each.
 
+import ./list_findings { Finding, Overlap }
 import ./numbers { nat }
-import ./streams { Finding, Overlap }
 
 pub fn overlap(position: Int, other: Size, other_position: Int) -> Finding {
   :overlapping(Overlap { position: nat(position), other, other_position: nat(other_position) })

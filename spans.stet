@@ -9,7 +9,7 @@ part proofs/spans
 
 import big { Nat }
 import ./counts { difference, is_less }
-import ./streams { Finding, Overlap }
+import ./list_findings { Finding, Overlap }
 
 // A stream holds the places from `start` up to `end`, which is at most a period further on. Its
 // first state is also at `start_again`, in the cycle's second round.

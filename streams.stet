@@ -1,4 +1,6 @@
-// Whether two runs of one congruential generator share a state.
+// A stream of a congruential generator, and what it means for two of them to share no state.
+//
+// pairs.stet checks a pair of streams, and lists.stet checks a list of them.
 
 import big { Nat }
 import ./recurrence { Recurrence }
@@ -14,13 +16,6 @@ pub fn Stream.new(start: W, length: u64) -> Stream<W> {
   Stream { start, length: Nat.from_u64(length) }
 }
 
-// How one stream of a list stands to all the others.
-pub type Finding = separate | overlapping(Overlap)
-
-// The earliest position in a stream whose state is in another, the lowest-numbered other stream
-// that holds that state, and the state's earliest position there.
-pub data Overlap { position: Nat, other: Size, other_position: Nat }
-
 // Whether none of the first stream's first `count` states is in the second, for use in claims.
 pub spec fn are_apart<W: Word>(
   rule: Recurrence,
@@ -35,55 +30,7 @@ pub spec fn are_apart<W: Word>(
   }
 }
 
-// Whether no other stream of the list holds any of this one's first `count` states.
-pub spec fn is_alone<W: Word>(
-  rule: Recurrence,
-  streams: [Stream<W>],
-  number: Int,
-  count: Int,
-) -> Bool {
-  require 0 <= number < streams.size
-
-  every other in 0..streams.size {
-    other == number or are_apart(rule, streams[number], count, streams[other])
-  }
-}
-
 // Whether this state is nowhere in the stream, for use in claims.
 pub spec fn Stream.lacks(self, rule: Recurrence, state: Int) -> Bool {
   every position in 0..@length.value() { rule.after(@start.number(), position) != state }
-}
-
-// Whether this is the right finding on one stream of a list, for use in claims.
-pub spec fn Finding.is_right<W: Word>(
-  self,
-  rule: Recurrence,
-  streams: [Stream<W>],
-  number: Int,
-) -> Bool {
-  opaque
-
-  require 0 <= number < streams.size
-
-  (start, length) = (streams[number].start.number(), streams[number].length.value())
-  :overlapping(Overlap { position, other, other_position }) =
-    self else return is_alone(rule, streams, number, length)
-  state = rule.after(start, position.value())
-  position.value() < length
-    and is_alone(rule, streams, number, position.value())
-    and other < streams.size
-    and other != number
-    and other_position.value() < streams[other].length.value()
-    and rule.is_distance(streams[other].start.number(), state, other_position.value())
-    and every lower in 0..other { lower == number or streams[lower].lacks(rule, state) }
-}
-
-// Whether each stream of the list has the right finding, in order.
-pub spec fn are_right<W: Word>(
-  findings: [Finding],
-  rule: Recurrence,
-  streams: [Stream<W>],
-) -> Bool {
-  findings.size == streams.size
-    and every number in 0..streams.size { findings[number].is_right(rule, streams, number) }
 }
