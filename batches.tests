@@ -1,7 +1,8 @@
 import random
 import u128 { U128 }
-import ./numbers { Convertible, minus, nat, two_to_the }
+import ./numbers { Convertible, minus, nat, trillion, two_to_the }
 import ./plain_lcg { PlainLcg, TinyLcg, every_tiny_lcg }
+import ./sample_lcgs { doubling, lcg_of, particle_code, pcg, plan_of, randu, small, widest }
 import ./u256 { U256 }
 
 fn batches_of(plan: Plan<u64>, worker: Int, size: Int, count: Size) -> List<Stream<u64>> {
@@ -12,10 +13,6 @@ fn batches_of(plan: Plan<u64>, worker: Int, size: Int, count: Size) -> List<Stre
 }
 
 fn stream(start: u64, length: u64) -> Stream<u64> { Stream.new(start, length) }
-
-fn pcg() -> Lcg<u64> {
-  Lcg<u64>.new(6364136223846793005, 1442695040888963407, bits: 64)
-}
 
 test "a worker's stream is handed out in batches" {
   plan = plan_of(small(), seed: 0, workers: 2, stride: 8, length: 8)
@@ -146,15 +143,14 @@ test "so does the last of 2^127 workers" {
 }
 
 test "so does a lone worker whose stream is longer than its cycle" {
-  randu = Lcg<u64>.new(65539, 0, bits: 31)
-  plan = plan_of(randu, seed: 1, workers: 1, stride: trillion, length: trillion)
+  plan = plan_of(randu(), seed: 1, workers: 1, stride: trillion, length: trillion)
   expect batches_of(plan, worker: 0, size: 600_000_000_000, count: 2)
     == [stream(1, 600_000_000_000), stream(1837023233, 400_000_000_000)]
-  expect plan_of(randu, 1, 2, trillion, trillion) fails :too_many_workers(most) and most == nat(1)
+  expect plan_of(randu(), 1, 2, trillion, trillion) fails :too_many_workers(most) and most == nat(1)
 }
 
 fn expect_plain_batches(tiny: TinyLcg, seed: u64, stride: Size, length: Size, sizes: [Size]) {
-  generator = Lcg.new(tiny.multiplier, tiny.increment, tiny.bits)
+  generator = lcg_of(tiny)
   streams = plain_streams(tiny, seed, stride, length)
   for workers in [streams.size / 2, streams.size] {
     plan = plan_of(generator, seed, workers, stride, length)

@@ -4,6 +4,7 @@ import big { Nat }
 import u128 { U128 }
 import ./numbers { Convertible, nat, two_to_the }
 import ./plain_lists { overlap }
+import ./sample_lcgs { pcg }
 
 fn decimal<W: Convertible + Owned>(digits: Str) -> W {
   W.low_bits_of(Nat.parse_decimal(digits) else panic("it isn't a number"))
@@ -84,8 +85,7 @@ test "the longest tail is shared out among workers and batches" {
 }
 
 test "batches of different sizes overlap only if they're the same worker's" {
-  pcg = Lcg<u64>.new(6364136223846793005, 1442695040888963407, bits: 64)
-  plan = Plan.new(pcg, 42, workers: nat(2), stride: nat(1000), length: nat(1000))
+  plan = Plan.new(pcg(), 42, workers: nat(2), stride: nat(1000), length: nat(1000))
   batches = [
     plan.batch(worker: nat(0), size: nat(300), number: nat(3)),
     plan.batch(worker: nat(0), size: nat(400), number: nat(2)),
@@ -96,7 +96,7 @@ test "batches of different sizes overlap only if they're the same worker's" {
     Stream<u64>.new(14617092336439925962, 200),
     Stream<u64>.new(3780446852550674546, 300),
   ]
-  expect pcg.check_streams(batches) == [overlap(0, 1, 100), overlap(100, 0, 0), :separate]
+  expect pcg().check_streams(batches) == [overlap(0, 1, 100), overlap(100, 0, 0), :separate]
 }
 
 test "a recipe with two faults is refused for just one" {

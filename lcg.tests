@@ -1,15 +1,10 @@
 import big { Nat }
 import random
 import u128 { U128 }
-import ./numbers { Convertible, minus, nat, two_to_the }
-import ./plain_lcg { PlainLcg, TinyLcg, every_tiny_lcg }
+import ./numbers { Convertible, minus, nat, trillion, two_to_the }
+import ./plain_lcg { PlainLcg, every_tiny_lcg }
+import ./sample_lcgs { lcg_of, pcg, randu }
 import ./u256 { U256 }
-
-fn pcg32() -> Lcg<u64> {
-  Lcg<u64>.new(6364136223846793005, 1442695040888963407, bits: 64)
-}
-
-fn TinyLcg.fast(self) -> Lcg<u64> { Lcg.new(@multiplier, @increment, @bits) }
 
 test "Java's generator gives the well-known first number for the seed 42" {
   java = Lcg<u64>.new(0x5_deec_e66d, 11, bits: 48)
@@ -35,7 +30,7 @@ test "a state that doesn't fit is refused" {
 
 test "every tiny generator jumps to where it steps, and back only if it's one-to-one" {
   for tiny in every_tiny_lcg(4) {
-    generator = tiny.fast()
+    generator = lcg_of(tiny)
     states = tiny.states()
     is_one_to_one = Set.of(states.map(state => tiny.walk(state, 2)[1])).size == states.size
     expect generator.is_invertible() == is_one_to_one
@@ -61,8 +56,8 @@ test "the most negative count is a jump like any other" {
 
 test "whole periods make no difference" {
   steps = two_to_the(each(64, 65, 1000)).add(nat(3)).to_integer()
-  expect pcg32().jump_far(42, steps) == pcg32().jump(42, 3)
-  expect pcg32().jump_far(42, steps.neg()) == pcg32().jump(42, -3)
+  expect pcg().jump_far(42, steps) == pcg().jump(42, 3)
+  expect pcg().jump_far(42, steps.neg()) == pcg().jump(42, -3)
 }
 
 // A recipe and a state, which are cut down to fit each size of word in turn.
@@ -113,7 +108,7 @@ test "a long jump agrees with the closed formula" (sample: Sample, count: [u64; 
 
 test "every distance and period of every tiny generator is what a walk finds" {
   for tiny in every_tiny_lcg(5) {
-    generator = tiny.fast()
+    generator = lcg_of(tiny)
     states = tiny.states()
     for start in states {
       path = tiny.walk(start, 2 * states.size + 1)
@@ -130,7 +125,7 @@ test "every distance and period of every tiny generator is what a walk finds" {
 
 test "a span starts at its place on its cycle, and no two cycles share a stretch of the line" {
   for tiny in every_tiny_lcg(5).filter(tiny => tiny.multiplier % 2 == 1) {
-    generator = tiny.fast()
+    generator = lcg_of(tiny)
     spans = tiny.states().map(start => generator.span_of(Stream.new(start, 1000)))
     for start, span in spans {
       cycle = tiny.walk(u64(start), spans.size)
@@ -147,17 +142,16 @@ test "a span starts at its place on its cycle, and no two cycles share a stretch
 }
 
 test "a trillion steps are measured, and so is the long way round" {
-  later = pcg32().jump(42, 1_000_000_000_000)
-  expect pcg32().distance(42, later) == nat(1_000_000_000_000)
-  expect pcg32().distance(later, 42) == minus(two_to_the(64), nat(1_000_000_000_000))
-  expect pcg32().period(42) == two_to_the(64)
+  later = pcg().jump(42, trillion)
+  expect pcg().distance(42, later) == nat(trillion)
+  expect pcg().distance(later, 42) == minus(two_to_the(64), nat(trillion))
+  expect pcg().period(42) == two_to_the(64)
 }
 
 test "RANDU reaches only a quarter of the odd states" {
-  randu = Lcg<u64>.new(65539, 0, bits: 31)
-  expect randu.period(1) == two_to_the(29)
-  expect randu.distance(1, 1769499) == nat(3)
-  expect randu.distance(1, each(0, 2, 5, 7)) is none
+  expect randu().period(1) == two_to_the(29)
+  expect randu().distance(1, 1769499) == nat(3)
+  expect randu().distance(1, each(0, 2, 5, 7)) is none
 }
 
 test "the longest period, distance and tail fit" {

@@ -1,55 +1,54 @@
 import random
 import u128 { U128 }
-import ./numbers { Convertible, minus, nat, two_to_the }
+import ./numbers { Convertible, minus, nat, trillion, two_to_the }
 import ./plain_lcg { TinyLcg, every_tiny_lcg }
 import ./plain_lists { overlap, plain_findings }
-import ./plan { Plan }
+import ./sample_lcgs { lcg_of, pcg, plan_of, small }
 import ./u256 { U256 }
 
 // Each pair is a start and a length.
-fn TinyLcg.check(self, pairs: [(u64, Int)]) -> List<Finding> {
-  streams = pairs.map(((start, length)) => Stream.new(start, u64(length)))
-  Lcg.new(@multiplier, @increment, @bits).check_streams(streams)
+fn findings_of(generator: Lcg<u64>, pairs: [(u64, Int)]) -> List<Finding> {
+  generator.check_streams(pairs.map(((start, length)) => Stream.new(start, u64(length))))
 }
 
 fn expect_plain_findings(tiny: TinyLcg, pairs: [(u64, Int)]) {
   walks = pairs.map(((start, length)) => tiny.walk(start, length))
-  expect tiny.check(pairs) == plain_findings(walks)
+  expect findings_of(lcg_of(tiny), pairs) == plain_findings(walks)
 }
 
-const small = TinyLcg { multiplier: 5, increment: 1, bits: 4 }
-
 test "streams that share out a cycle are separate, until the last wraps round" {
-  expect small.check([(0, 4), (12, 4), (8, 8)]) == [:separate, :separate, :separate]
-  expect small.check([(0, 4), (12, 4), (8, 9)]) == [overlap(0, 2, 8), :separate, overlap(8, 0, 0)]
+  expect findings_of(small(), [(0, 4), (12, 4), (8, 8)]) == [:separate, :separate, :separate]
+  expect findings_of(small(), [(0, 4), (12, 4), (8, 9)])
+    == [overlap(0, 2, 8), :separate, overlap(8, 0, 0)]
 }
 
 test "an overlap names the lowest-numbered stream that holds the earliest shared state" {
-  expect small.check([(15, 2), (0, 6), (1, 5), (6, 0)])
+  expect findings_of(small(), [(15, 2), (0, 6), (1, 5), (6, 0)])
     == [overlap(0, 1, 3), overlap(1, 2, 0), overlap(0, 1, 1), :separate]
 }
 
 test "a stream that only repeats its own cycle is separate" {
-  tiny = TinyLcg { multiplier: 5, increment: 0, bits: 4 }
-  expect tiny.check([(1, 100), (3, 100), (2, 100), (10, 1)])
+  generator = Lcg<u64>.new(5, 0, bits: 4)
+  expect findings_of(generator, [(1, 100), (3, 100), (2, 100), (10, 1)])
     == [:separate, :separate, overlap(1, 3, 0), overlap(0, 2, 1)]
 }
 
 test "tails overlap where they merge" {
-  tiny = TinyLcg { multiplier: 2, increment: 0, bits: 4 }
-  expect tiny.check([(1, 3), (3, 3), (5, 3)]) == [overlap(2, 2, 2), :separate, overlap(2, 0, 2)]
+  generator = Lcg<u64>.new(2, 0, bits: 4)
+  expect findings_of(generator, [(1, 3), (3, 3), (5, 3)])
+    == [overlap(2, 2, 2), :separate, overlap(2, 0, 2)]
 }
 
 test "equal streams overlap unless they're empty, and an empty list has an empty answer" {
-  tiny = TinyLcg { ..small, multiplier: each(4, 5) }
-  expect tiny.check([(7, 1), (7, 1), (7, 0), (7, 0)])
+  generator = Lcg<u64>.new(each(4, 5), 1, bits: 4)
+  expect findings_of(generator, [(7, 1), (7, 1), (7, 0), (7, 0)])
     == [overlap(0, 1, 0), overlap(0, 0, 0), :separate, :separate]
-  expect tiny.check([]).is_empty()
+  expect findings_of(generator, []).is_empty()
 }
 
 test "a refusal names the first stream whose start doesn't fit, even if it's empty" {
-  tiny = TinyLcg { ..small, multiplier: each(4, 5) }
-  expect tiny.check([(0, 4), (16, 0), (17, 1)]) fails BadStream { number: 1 }
+  generator = Lcg<u64>.new(each(4, 5), 1, bits: 4)
+  expect findings_of(generator, [(0, 4), (16, 0), (17, 1)]) fails BadStream { number: 1 }
 }
 
 test "lists of every tiny generator are judged as their states say" {
@@ -136,13 +135,12 @@ test "a stream may be far longer than the longest cycle or tail" {
 
 test "a plan's 100,000 streams are separate, until each grows by a state" {
   set_time_limit(120s)
-  (workers, trillion) = (100_000, 1_000_000_000_000)
-  pcg = Lcg<u64>.new(6364136223846793005, 1442695040888963407, bits: 64)
-  plan = Plan.new(pcg, 42, nat(workers), stride: nat(trillion), length: nat(trillion))
+  workers = 100_000
+  plan = plan_of(pcg(), 42, workers, stride: trillion, length: trillion)
   streams = List.filled_by(workers, worker => plan.stream(nat(worker)))
-  expect pcg.check_streams(streams) == List.filled(workers, Finding.separate)
+  expect pcg().check_streams(streams) == List.filled(workers, Finding.separate)
 
-  findings = pcg.check_streams(streams.map(stream => Stream.new(stream.start, u64(trillion + 1))))
+  findings = pcg().check_streams(streams.map(stream => Stream.new(stream.start, u64(trillion + 1))))
   expect findings.size == workers and findings[0] == overlap(trillion, 1, 0)
   for number in 1..workers { expect findings[number] == overlap(0, number - 1, trillion) }
 }

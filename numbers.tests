@@ -35,6 +35,8 @@ pub U256 is Convertible {
   }
 }
 
+pub const trillion = 1_000_000_000_000
+
 pub fn nat(number: Int) -> Nat { Nat.from_u64(u64(number)) }
 
 pub fn two_to_the(exponent: Size) -> Nat { nat(1).shl(exponent) }

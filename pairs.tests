@@ -1,5 +1,6 @@
-import ./numbers { minus, nat, two_to_the }
+import ./numbers { minus, nat, trillion, two_to_the }
 import ./plain_lcg { TinyLcg, every_tiny_lcg }
+import ./sample_lcgs { lcg_of, pcg, widest }
 import ./u256 { U256 }
 
 fn meeting_at(first: Nat, second: Nat) -> Verdict { :overlapping(Meeting { first, second }) }
@@ -26,7 +27,7 @@ fn every_stream(tiny: TinyLcg) -> List<(Stream<u64>, List<u64>)> {
 
 test "every pair of streams of every tiny generator is judged as its states say" {
   for tiny in every_tiny_lcg(3) {
-    generator = Lcg.new(tiny.multiplier, tiny.increment, tiny.bits)
+    generator = lcg_of(tiny)
     streams = every_stream(tiny)
     for (first, first_states) in streams {
       for (second, second_states) in streams {
@@ -44,27 +45,25 @@ test "streams of 8-bit generators are judged as their states say" (
   lengths: [u8; 2],
 ) {
   tiny = TinyLcg { multiplier, increment, bits: 8 }
-  verdict = Lcg<u64>.new(multiplier, increment, bits: 8)
+  verdict = lcg_of(tiny)
     .compare_streams(Stream<u64>.new(starts[0], lengths[0]), Stream<u64>.new(starts[1], lengths[1]))
   expect verdict
     == plain_verdict(tiny.walk(starts[0], lengths[0]), tiny.walk(starts[1], lengths[1]))
 }
 
 test "streams that are back to back are separate, until one grows by a state" {
-  pcg = Lcg<u64>.new(6364136223846793005, 1442695040888963407, bits: 64)
-  trillion = 1_000_000_000_000
-  next = Stream.new(pcg.jump(42, trillion), 5)
+  next = Stream.new(pcg().jump(42, trillion), 5)
   exact = Stream<u64>.new(42, u64(trillion))
   longer = Stream<u64>.new(42, u64(trillion + 1))
 
-  expect pcg.compare_streams(exact, next) == :separate
-  expect pcg.compare_streams(next, exact) == :separate
-  expect pcg.compare_streams(longer, next) == meeting_at(nat(trillion), nat(0))
-  expect pcg.compare_streams(next, longer) == meeting_at(nat(0), nat(trillion))
+  expect pcg().compare_streams(exact, next) == :separate
+  expect pcg().compare_streams(next, exact) == :separate
+  expect pcg().compare_streams(longer, next) == meeting_at(nat(trillion), nat(0))
+  expect pcg().compare_streams(next, longer) == meeting_at(nat(0), nat(trillion))
 }
 
 test "two streams can share out the longest period exactly, but can't wrap round it" {
-  generator = Lcg.new(U256.from_u64(5), U256.from_u64(1), bits: 256)
+  generator = widest()
   first = Stream.new(U256.from_u64(9), 10)
   start = generator.jump(first.start, 10)
   rest = minus(two_to_the(256), nat(10))

@@ -1,14 +1,9 @@
 import random
 import u128 { U128 }
-import ./numbers { Convertible, minus, nat, two_to_the }
+import ./numbers { Convertible, minus, nat, trillion, two_to_the }
 import ./plain_lcg { TinyLcg, every_tiny_lcg }
+import ./sample_lcgs { doubling, lcg_of, particle_code, pcg, plan_of, small, widest }
 import ./u256 { U256 }
-
-const trillion = 1_000_000_000_000
-
-fn plan_of(generator: Lcg<u64>, seed: u64, workers: Int, stride: Int, length: Int) -> Plan<u64> {
-  Plan.new(generator, seed, nat(workers), nat(stride), nat(length))
-}
 
 fn expect_most<W: Word>(generator: Lcg<W>, seed: W, stride: Nat, length: Nat, most: Nat) {
   expect Plan.new(generator, seed, most, stride, length) succeeds
@@ -21,14 +16,6 @@ fn expect_most<W: Word>(generator: Lcg<W>, seed: W, stride: Nat, length: Nat, mo
 fn origin(worker: Int, position: Int) -> Origin {
   Origin { worker: nat(worker), position: nat(position) }
 }
-
-fn small() -> Lcg<u64> { Lcg<u64>.new(5, 1, bits: 4) }
-
-fn doubling() -> Lcg<u64> { Lcg<u64>.new(2, 0, bits: 8) }
-
-fn particle_code() -> Lcg<u64> { Lcg<u64>.new(19073486328125, 0, bits: 48) }
-
-fn widest() -> Lcg<U256> { Lcg.new(U256.from_u64(5), U256.from_u64(1), bits: 256) }
 
 // Adds workers until one would share a state, and returns the states of those before it.
 fn plain_streams(tiny: TinyLcg, seed: u64, stride: Size, length: Size) -> List<List<u64>> {
@@ -62,7 +49,7 @@ fn is_said_to_repeat(plan: Plan<u64>, worker: Size) -> Bool {
 }
 
 fn expect_plain_plan(tiny: TinyLcg, seed: u64, stride: Size, length: Size) {
-  generator = Lcg.new(tiny.multiplier, tiny.increment, tiny.bits)
+  generator = lcg_of(tiny)
   streams = plain_streams(tiny, seed, stride, length)
   expect_most(generator, seed, nat(stride), nat(length), nat(streams.size))
 
@@ -161,8 +148,7 @@ test "a billion particles fit if their streams are short enough" {
 }
 
 test "PCG has room for 100,000 streams of a trillion states" {
-  pcg = Lcg<u64>.new(6364136223846793005, 1442695040888963407, bits: 64)
-  plan = plan_of(pcg, 42, workers: 100_000, stride: trillion, length: trillion)
+  plan = plan_of(pcg(), 42, workers: 100_000, stride: trillion, length: trillion)
   expect plan.stream(nat(99_999)).start == 16073327331219484714
 }
 
