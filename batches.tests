@@ -1,6 +1,6 @@
 import random
 import u128 { U128 }
-import ./numbers { Convertible, minus, nat, trillion, two_to_the }
+import ./numbers { Convertible, minus, nat, random_below, trillion, two_to_the }
 import ./plain_lcg { PlainLcg, TinyLcg, every_tiny_lcg }
 import ./sample_lcgs { doubling, lcg_of, particle_code, pcg, plan_of, randu, small, widest }
 import ./u256 { U256 }
@@ -194,11 +194,11 @@ test "so are the batches of 8-bit generators" (
 // Two workers have half of the longest cycle each, with a gap of one state after their streams.
 fn expect_wide_batches<W: Word + Convertible>(edit rng: random.Rng, bits: Size) {
   half = two_to_the(bits - 1)
-  multiplier = number_below(edit rng, half.shr(1)).shl(2).add(nat(1))
-  increment = number_below(edit rng, half).shl(1).add(nat(1))
+  multiplier = random_below(edit rng, half.shr(1)).shl(2).add(nat(1))
+  increment = random_below(edit rng, half).shl(1).add(nat(1))
   plain = PlainLcg { multiplier, increment, bits }
   generator = Lcg.new(W.low_bits_of(multiplier), W.low_bits_of(increment), bits)
-  seed = number_below(edit rng, half)
+  seed = random_below(edit rng, half)
   plan = Plan.new(generator, W.low_bits_of(seed), nat(2), half, length: minus(half, nat(1)))
 
   // Full batches of a power of two would fill the gap, and one of twice the stride would cross it.

@@ -1,7 +1,7 @@
 import big { Nat }
 import random
 import u128 { U128 }
-import ./numbers { Convertible, minus, nat, trillion, two_to_the }
+import ./numbers { Convertible, minus, nat, random_bits, trillion, two_to_the }
 import ./plain_lcg { PlainLcg, every_tiny_lcg }
 import ./sample_lcgs { lcg_of, pcg, randu }
 import ./u256 { U256 }
@@ -193,19 +193,15 @@ test "a distance is the shortest jump that gets there" (sample: Sample, count: U
   expect_distance_undoes_jump<U256>(sample, count.to_nat())
 }
 
-fn dense_number(edit rng: random.Rng) -> U256 {
-  U256 { limbs: [rng.next(), rng.next(), rng.next(), rng.next()] }
-}
-
 // Generated numbers are mostly small, and real recipes aren't.
 test "jumps and distances are right at every width, for numbers that fill it" {
   var rng = random.new(1)
   for unused_bits in 0..256 {
-    multiplier = dense_number(edit rng)
-    increment = dense_number(edit rng)
-    state = dense_number(edit rng)
+    multiplier = U256.low_bits_of(random_bits(edit rng, 256))
+    increment = U256.low_bits_of(random_bits(edit rng, 256))
+    state = U256.low_bits_of(random_bits(edit rng, 256))
     sample = Sample { multiplier, increment, state, unused_bits: u8(unused_bits) }
-    steps = dense_number(edit rng).to_nat()
+    steps = random_bits(edit rng, 256)
 
     expect_formula<u64>(sample, steps)
     expect_formula<U128>(sample, steps)
@@ -220,14 +216,14 @@ test "jumps and distances are right at every width, for numbers that fill it" {
 // splits the states into many cycles. One flipped bit then may or may not lead to another.
 fn expect_cycles_told_apart<W: Word + Convertible>(edit rng: random.Rng) -> Bool {
   bits = W.width - rng.below(8)
-  near_one = dense_number(edit rng).to_nat().shl(rng.between(1, 12)).add(nat(1)).low_bits(bits)
+  near_one = random_bits(edit rng, 256).shl(rng.between(1, 12)).add(nat(1)).low_bits(bits)
   multiplier = if rng.below(2) == 0 { near_one } else { minus(two_to_the(bits), near_one) }
-  increment = dense_number(edit rng).to_nat().shl(rng.below(12)).low_bits(bits)
-  start = dense_number(edit rng).to_nat().shl(rng.below(12)).low_bits(bits)
+  increment = random_bits(edit rng, 256).shl(rng.below(12)).low_bits(bits)
+  start = random_bits(edit rng, 256).shl(rng.below(12)).low_bits(bits)
   plain = PlainLcg { multiplier, increment, bits }
 
   flipped = two_to_the(if rng.below(4) == 0 { rng.below(bits) } else { rng.below(12) })
-  later = plain.by_formula(start, dense_number(edit rng).to_nat())
+  later = plain.by_formula(start, random_bits(edit rng, 256))
   end = later.to_integer().bit_xor(flipped.to_integer()).magnitude
   expected = plain.search(start, end)
 

@@ -1,6 +1,6 @@
 import random
 import u128 { U128 }
-import ./numbers { Convertible, minus, nat, trillion, two_to_the }
+import ./numbers { Convertible, minus, nat, random_bits, trillion, two_to_the }
 import ./plain_lcg { TinyLcg, every_tiny_lcg }
 import ./plain_lists { overlap, plain_findings }
 import ./sample_lcgs { lcg_of, pcg, plan_of, small }
@@ -82,24 +82,21 @@ fn Lcg.finding_by_pairs(self, streams: [Stream<W>], number: Int) -> Finding {
   best
 }
 
-fn some_bits(edit rng: random.Rng, bits: Size) -> Nat {
-  Nat.from_bytes(rng.bytes(32)).low_bits(bits)
-}
-
 // The starts are on a few cycles or tails, and the gaps and lengths are of every size.
 fn expect_same_as_pairs<W: Word + Convertible>(edit rng: random.Rng, bits: Size) {
-  near_one = some_bits(edit rng, bits).shl(rng.below(4)).add(nat(1)).low_bits(bits)
+  near_one = random_bits(edit rng, bits).shl(rng.below(4)).add(nat(1)).low_bits(bits)
   multiplier = if rng.below(2) == 0 { near_one } else { minus(two_to_the(bits), near_one) }
-  increment = some_bits(edit rng, bits).shl(rng.below(4))
+  increment = random_bits(edit rng, bits).shl(rng.below(4))
   generator =
     Lcg.new(W.low_bits_of(multiplier.low_bits(bits)), W.low_bits_of(increment.low_bits(bits)), bits)
 
-  (base, scale) = (some_bits(edit rng, bits), some_scale(edit rng, bits, generator.is_invertible()))
+  (base, scale) =
+    (random_bits(edit rng, bits), some_scale(edit rng, bits, generator.is_invertible()))
   streams = List.filled_by(6, _ => {
     seed = base.add(two_to_the(if rng.below(2) == 0 { rng.below(3) } else { bits - 1 }))
-    steps = some_bits(edit rng, scale).to_integer()
+    steps = random_bits(edit rng, scale).to_integer()
     start = generator.jump_far(W.low_bits_of(seed.low_bits(bits)), steps)
-    Stream { start, length: some_bits(edit rng, scale).shl(rng.below(3)).shr(2) }
+    Stream { start, length: random_bits(edit rng, scale).shl(rng.below(3)).shr(2) }
   })
 
   expect generator.check_streams(streams)

@@ -1,6 +1,7 @@
 // Lets tests do their own arithmetic in big numbers, whichever size of word the package is given.
 
 import big { Nat }
+import random
 import u128 { U128 }
 import ./u256 { U256 }
 
@@ -42,3 +43,12 @@ pub fn nat(number: Int) -> Nat { Nat.from_u64(u64(number)) }
 pub fn two_to_the(exponent: Size) -> Nat { nat(1).shl(exponent) }
 
 pub fn minus(a: Nat, b: Nat) -> Nat { a.checked_sub(b) else panic("the difference is negative") }
+
+pub fn random_bits(edit rng: random.Rng, bits: Size) -> Nat {
+  Nat.from_bytes(rng.bytes(bits.ceil_div(8))).low_bits(bits)
+}
+
+// This draws far more bits than a state has, so that no remainder is favored.
+pub fn random_below(edit rng: random.Rng, bound: Nat) -> Nat {
+  (random_bits(edit rng, 384).div_rem(bound) else panic("the bound is 0")).remainder
+}

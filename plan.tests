@@ -1,6 +1,6 @@
 import random
 import u128 { U128 }
-import ./numbers { Convertible, minus, nat, trillion, two_to_the }
+import ./numbers { Convertible, minus, nat, random_below, trillion, two_to_the }
 import ./plain_lcg { TinyLcg, every_tiny_lcg }
 import ./sample_lcgs { doubling, lcg_of, particle_code, pcg, plan_of, small, widest }
 import ./u256 { U256 }
@@ -185,19 +185,15 @@ test "the last state of the longest cycle is the last worker's last" {
     == Origin { worker: last, position: last }
 }
 
-fn number_below(edit rng: random.Rng, bound: Nat) -> Nat {
-  counts.divide(Nat.from_bytes(rng.bytes(48)), bound).remainder
-}
-
 // The stride is as wide as the state, so the streams go round the cycle a great many times.
 fn expect_full_plan<W: Word + Convertible>(edit rng: random.Rng, bits: Size) {
   size = two_to_the(bits)
-  multiplier = number_below(edit rng, size.shr(1)).shl(1).add(nat(1))
-  increment = number_below(edit rng, size)
+  multiplier = random_below(edit rng, size.shr(1)).shl(1).add(nat(1))
+  increment = random_below(edit rng, size)
   generator = Lcg.new(W.low_bits_of(multiplier), W.low_bits_of(increment), bits)
-  seed = W.low_bits_of(number_below(edit rng, size))
-  stride = number_below(edit rng, size)
-  length = number_below(edit rng, two_to_the(rng.below(bits))).add(nat(1))
+  seed = W.low_bits_of(random_below(edit rng, size))
+  stride = random_below(edit rng, size)
+  length = random_below(edit rng, two_to_the(rng.below(bits))).add(nat(1))
 
   var most = nat(0)
   _ = Plan.new(generator, seed, size.add(nat(1)), stride, length) catch refusal {
@@ -208,11 +204,11 @@ fn expect_full_plan<W: Word + Convertible>(edit rng: random.Rng, bits: Size) {
   next = Stream { start: generator.jump_far(seed, most.mul(stride).to_integer()), length }
   expect generator.compare_streams(plan.stream(nat(0)), next) is :overlapping(_)
 
-  for worker in [minus(most, nat(1)), number_below(edit rng, most)] {
+  for worker in [minus(most, nat(1)), random_below(edit rng, most)] {
     stream = plan.stream(worker)
     expect worker.is_zero() or generator.compare_streams(plan.stream(nat(0)), stream) == :separate
 
-    steps = number_below(edit rng, length)
+    steps = random_below(edit rng, length)
     position = counts.divide(steps, generator.period(seed)).remainder
     expect plan.trace(generator.jump_far(stream.start, steps.to_integer()))
       == Origin { worker, position }

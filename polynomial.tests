@@ -1,6 +1,6 @@
 import big { Integer, Nat }
 import random
-import ./numbers { nat, two_to_the }
+import ./numbers { nat, random_bits, two_to_the }
 
 // The plain versions keep a polynomial in a Nat, and do long multiplication and long division.
 
@@ -40,9 +40,9 @@ test "powers agree with long division, on each side of a half, a limb and a bloc
   has_constant_term = each(true, false)
 
   var rng = random.new(degree)
-  middle = Nat.from_bytes(rng.bytes(80)).low_bits(degree - 1).shl(1)
+  middle = random_bits(edit rng, degree - 1).shl(1)
   polynomial = two_to_the(degree).add(middle).add(nat(Int(has_constant_term)))
-  exponent = Nat.from_bytes(rng.bytes(9))
+  exponent = random_bits(edit rng, 72)
 
   modulus = Modulus.new(polynomial.limbs)
   power = Nat.from_limbs(modulus.power_of_x(false, exponent.limbs))

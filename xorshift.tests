@@ -1,7 +1,7 @@
 import big { Nat }
 import random
 import tasks
-import ./numbers { minus, nat, two_to_the }
+import ./numbers { minus, nat, random_bits, two_to_the }
 import ./plain_xorshift { Recipe, random_recipe, xorshift128, xorshift32, xorshift64, xoshiro256 }
 
 fn Recipe.fast(self) -> Xorshift {
@@ -155,7 +155,7 @@ test "a long jump agrees with squaring the step's matrix" (seed: Int) {
   words = rng.between(1, 5)
   recipe = random_recipe(edit rng, word_bits, words)
   start = recipe.random_state(edit rng)
-  steps = Nat.from_bytes(rng.bytes(9))
+  steps = random_bits(edit rng, 72)
 
   generator = recipe.fast()
   end = generator.jump_far(start, steps.to_integer())
