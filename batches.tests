@@ -2,6 +2,7 @@ import random
 import u128 { U128 }
 import ./numbers { Convertible, minus, nat, random_below, trillion, two_to_the }
 import ./plain_lcg { PlainLcg, TinyLcg, every_tiny_lcg }
+import ./plain_plans { origin, plain_streams }
 import ./sample_lcgs { doubling, lcg_of, particle_code, pcg, plan_of, randu, small, widest }
 import ./u256 { U256 }
 

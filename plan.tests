@@ -2,6 +2,7 @@ import random
 import u128 { U128 }
 import ./numbers { Convertible, minus, nat, random_below, trillion, two_to_the }
 import ./plain_lcg { TinyLcg, every_tiny_lcg }
+import ./plain_plans { origin, plain_origin, plain_streams }
 import ./sample_lcgs { doubling, lcg_of, particle_code, pcg, plan_of, small, widest }
 import ./u256 { U256 }
 
@@ -11,30 +12,6 @@ fn expect_most<W: Word>(generator: Lcg<W>, seed: W, stride: Nat, length: Nat, mo
     expect Plan.new(generator, seed, workers, stride, length) fails :too_many_workers(limit)
       and limit == most
   }
-}
-
-fn origin(worker: Int, position: Int) -> Origin {
-  Origin { worker: nat(worker), position: nat(position) }
-}
-
-// Adds workers until one would share a state, and returns the states of those before it.
-fn plain_streams(tiny: TinyLcg, seed: u64, stride: Size, length: Size) -> List<List<u64>> {
-  var streams = List<List<u64>>(), used = Set<u64>(), start = seed
-  loop {
-    states = tiny.walk(start, length)
-    if states.any(state => used.has(state)) { return streams }
-    used.extend(states)
-    streams.push(states)
-    start = tiny.walk(start, stride + 1)[stride]
-  }
-}
-
-fn plain_origin(streams: [List<u64>], state: u64) -> Origin? {
-  for worker, states in streams {
-    if states.find(state) is some(position) { return origin(worker, position) }
-  }
-
-  none
 }
 
 // Whether this worker repeats its own states, by the checks that README.md gives.
