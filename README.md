@@ -263,6 +263,6 @@ Making a generator or a plan always ends, and never panics. The same goes for `s
 - **That the two plain descriptions are what real generators do.** The tests compare the package with separate plain versions, and with known outputs of Java's generator, RANDU, Marsaglia's xorshifts, xoshiro256 and the Mersenne Twister.
 - **The two checks for a worker that repeats its own states.** The calls that they make are proved, and the checks themselves are compared with single steps on generators of up to 8 bits.
 - **The memory that an Xorshift needs.** The tests hold it under n²/2 bytes, at every width of word for 2,048 bits of state, and in one-bit words for 9,689.
-- **That lists, plans and batches are quick.** test/scale.stet allows 5 s for each of nine hard lists of 100,000 64-bit streams, half a second to make, ask and trace each of three huge 256-bit plans, and half a second for each of four hard last batches.
+- **That lists, plans and batches are quick.** test/scale.stet allows 5 s for each of nine hard lists of 100,000 64-bit streams, half a second to make, ask and trace each of three huge 256-bit plans, and half a second for each of four last batches, two in plans of 2^200 workers and two with a size of 100,000 bits.
 
 No other time is proved or tested. The figures above were measured by hand.

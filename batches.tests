@@ -23,7 +23,7 @@ test "a worker's stream is handed out in batches" {
   expect batches_of(plan, worker: 1, size: 1, count: 8)[7] == stream(3, 1)
 }
 
-test "so is a stream that has gone round the cycle" {
+test "a stream that starts past the end of the cycle is handed out in batches" {
   plan = plan_of(small(), seed: 0, workers: 8, stride: 6, length: 2)
   expect batches_of(plan, worker: 3, size: 1, count: 2) == [stream(6, 1), stream(15, 1)]
 }
@@ -65,21 +65,19 @@ test "the last batch of the longest cycle ends just before the seed" {
     == Stream { start: widest().jump_far(zero, size.to_integer().neg()), length: size }
 }
 
-test "a last batch stops at the end of the stream, sooner than run into another worker" {
+test "a last batch has only what's left of its stream, on a cycle or on a tail" {
   plan = plan_of(small(), seed: 0, workers: 2, stride: 8, length: 8)
   expect batches_of(plan, 0, size: 3, count: 3) == [stream(0, 3), stream(15, 3), stream(2, 2)]
-
-  // Worker 1 would wrap round into worker 0.
   expect batches_of(plan, 1, size: 3, count: 3) == [stream(8, 3), stream(7, 3), stream(10, 2)]
   expect plan.batch(nat(1), size: two_to_the(300), number: nat(0)) == stream(8, 8)
 
-  // Worker 0 would reach the end of the tail, which is worker 1's, long before a stride is up.
+  // The stream's length sets where it ends, however long the stride is.
   tail = Plan.new(doubling(), 1, nat(2), stride: two_to_the(1000), length: nat(5))
   expect batches_of(tail, 0, size: 4, count: 2) == [stream(1, 4), stream(16, 1)]
   expect batches_of(tail, 0, size: 9, count: 1) == [stream(1, 5)]
 }
 
-test "it stops there even if no other worker is in the way" {
+test "a last batch ends with its stream, for spaced streams, a last worker and a lone worker" {
   gaps = plan_of(small(), seed: 0, workers: 2, stride: 8, length: 5)
   expect batches_of(gaps, 0, size: 4, count: 2) == [stream(0, 4), stream(12, 1)]
 
@@ -135,7 +133,7 @@ test "the last worker on a tail stops where its stream does" {
   expect batches_of(plan, worker: 1, size: 3, count: 2) == [stream(16, 3), stream(128, 1)]
 }
 
-test "so does the last of 2^127 workers" {
+test "the last batch of the last of 2^127 workers has just the state that's left" {
   (zero, length) = (U256.from_u64(0), two_to_the(128))
   plan = Plan.new(widest(), zero, two_to_the(127), stride: length, length: length)
   number = counts.divide(minus(length, nat(1)), nat(3)).quotient
@@ -143,7 +141,7 @@ test "so does the last of 2^127 workers" {
   expect plan.batch(minus(two_to_the(127), nat(1)), nat(3), number) == Stream.new(start, 1)
 }
 
-test "so does a lone worker whose stream is longer than its cycle" {
+test "a stream that's longer than its cycle has batches for its whole length" {
   plan = plan_of(randu(), seed: 1, workers: 1, stride: trillion, length: trillion)
   expect batches_of(plan, worker: 0, size: 600_000_000_000, count: 2)
     == [stream(1, 600_000_000_000), stream(1837023233, 400_000_000_000)]
@@ -182,7 +180,7 @@ test "every batch of every tiny generator is what single steps lay out" {
   }
 }
 
-test "so are the batches of 8-bit generators" (
+test "the batches of 8-bit generators are what single steps lay out" (
   multiplier: u8,
   increment: u8,
   seed: u8,
@@ -192,7 +190,7 @@ test "so are the batches of 8-bit generators" (
   for length in [3, 5, 9, 40] { expect_plain_batches(tiny, seed, stride, length, [2, 7, 30]) }
 }
 
-// Two workers have half of the longest cycle each, with a gap of one state after their streams.
+// Each of two workers has a stream that's one state short of half the longest cycle.
 fn expect_wide_batches<W: Word + Convertible>(edit rng: random.Rng, bits: Size) {
   half = two_to_the(bits - 1)
   multiplier = random_below(edit rng, half.shr(1)).shl(2).add(nat(1))
@@ -202,7 +200,8 @@ fn expect_wide_batches<W: Word + Convertible>(edit rng: random.Rng, bits: Size) 
   seed = random_below(edit rng, half)
   plan = Plan.new(generator, W.low_bits_of(seed), nat(2), half, length: minus(half, nat(1)))
 
-  // Full batches of a power of two would fill the gap, and one of twice the stride would cross it.
+  // A size that's a power of two leaves the last batch one state short, unless it's so large that
+  // one batch is the whole stream.
   size = two_to_the(rng.between(1, bits - 1))
   last = minus(counts.divide(half, size).quotient, nat(1))
   start = W.low_bits_of(plain.by_formula(seed, half.add(last.mul(size))))
@@ -210,7 +209,7 @@ fn expect_wide_batches<W: Word + Convertible>(edit rng: random.Rng, bits: Size) 
   expect plan.batch(nat(1), half.shl(1), nat(0)) == plan.stream(nat(1))
 }
 
-test "at every width, a last batch stays out of the gap after its stream" {
+test "at every width, a last batch has only what's left of its stream" {
   var rng = random.new(1)
   for bits in 3..=256 {
     if bits <= 64 { expect_wide_batches<u64>(edit rng, bits) }

@@ -62,7 +62,11 @@ test "lists of every tiny generator are judged as their states say" {
   }
 }
 
-test "so are the lists of 8-bit generators" (multiplier: u8, increment: u8, pairs: List<(u8, u8)>) {
+test "lists of 8-bit generators are judged as their states say" (
+  multiplier: u8,
+  increment: u8,
+  pairs: List<(u8, u8)>,
+) {
   tiny = TinyLcg { multiplier, increment, bits: 8 }
   for limit in [4, 20, 256] {
     expect_plain_findings(tiny, pairs.map(((start, length)) => (u64(start), Int(length) % limit)))

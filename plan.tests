@@ -57,7 +57,12 @@ test "every plan of every tiny generator is what single steps lay out" {
   }
 }
 
-test "so are the plans of 8-bit generators" (multiplier: u8, increment: u8, seed: u8, stride: u8) {
+test "the plans of 8-bit generators are what single steps lay out" (
+  multiplier: u8,
+  increment: u8,
+  seed: u8,
+  stride: u8,
+) {
   tiny = TinyLcg { multiplier, increment, bits: 8 }
   for length in [1, 2, 3, 5, 9, 40, 300] { expect_plain_plan(tiny, seed, stride, length) }
 }

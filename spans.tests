@@ -32,6 +32,6 @@ test "every three spans of a short cycle overlap as their states say" {
   }
 }
 
-test "so do any number, on two cycles" (runs: List<Run>) {
+test "any number of spans on two cycles overlap as their states say" (runs: List<Run>) {
   for period in [1, 2, 7, 50] { expect_plain_findings(runs, period) }
 }

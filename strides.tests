@@ -21,7 +21,12 @@ test "on every short cycle, the first holder is the one that a search finds" {
   }
 }
 
-test "so it is on longer cycles" (place: u16, stride: u16, length: u8, last_place: u16) {
+test "on longer cycles, the first holder is the one that a search finds" (
+  place: u16,
+  stride: u16,
+  length: u8,
+  last_place: u16,
+) {
   period = Int(last_place) + 1
   expect first_holder(nat(place), nat(stride), nat(length), nat(period))
     == plain_first_holder(place, stride, length, period)

@@ -1,4 +1,5 @@
-// Holds lists, plans and batches to the times that they promise, on their hardest inputs.
+// Holds lists, plans and batches to the times that they promise. The lists and plans are the
+// hardest that are known, and the batches have very many workers or very large counts.
 
 import big { Nat }
 import jumpahead { Finding, Lcg, Plan, Stream, U256 }
@@ -101,10 +102,14 @@ fn time_last_batch(name: Str, multiplier: u64, workers: Nat, stride: Nat, size: 
 fn time_batches() {
   one = Nat.from_u64(1)
   (short, huge) = (one.shl(16), Nat.from_u64(3).pow(63_093))
-  time_last_batch("a batch in a golden gap", 5, one.shl(200), golden_stride(), short)
-  time_last_batch("a batch with no gap", 5, one.shl(200), one.shl(32).add(one), short)
-  time_last_batch("a batch of 100,000 bits", 5, one, huge, huge)
-  time_last_batch("the same on a tail", 2, one, huge, huge)
+
+  // A batch's time doesn't depend on how many other workers there are, or on where they are.
+  many = one.shl(200)
+  time_last_batch("a batch among 2^200 scattered streams", 5, many, golden_stride(), short)
+  time_last_batch("a batch among 2^200 adjacent streams", 5, many, one.shl(32).add(one), short)
+
+  time_last_batch("a batch size of 100,000 bits, on a cycle", 5, one, huge, huge)
+  time_last_batch("a batch size of 100,000 bits, on a tail", 2, one, huge, huge)
 }
 
 fn main() {
