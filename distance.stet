@@ -158,3 +158,12 @@ fn Lcg.distance_on_tail(self, start: W, end: W) -> Nat? {
   proof cycles.is_off_tail(rule, from, to)
   none
 }
+
+// Returns a state's *depth*, which is the fewest steps that take it to the end of its tail.
+internal fn Lcg.depth_of(self, state: W) -> Nat {
+  proved require not @is_invertible() and @is_state(state)
+  claim cycles.is_depth(@recurrence(), state.number(), result.value()), result.value() <= @bits
+
+  end = @jump(state, @bits) catch _ { panic("the state fits") }
+  @distance_on_tail(state, end) else panic("a jump led there")
+}

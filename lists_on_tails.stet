@@ -50,8 +50,7 @@ fn Lcg.tail_of(self, stream: Stream<W>) -> Tail<W> {
   proved require not @is_invertible() and @is_state(stream.start)
   claim is_tail_of(@recurrence(), stream, result)
 
-  end = @jump(stream.start, @bits) catch _ { panic("the start was checked") }
-  depth = @distance_on_tail(stream.start, end) else panic("a jump led there")
+  depth = @depth_of(stream.start)
   states = smaller(stream.length, depth.add(one()))
   deepest = to_int(depth)
   Tail { start: stream.start, deepest, shallowest: deepest + 1 - to_int(states) }

@@ -77,10 +77,9 @@ fn most_workers<W: Word>(generator: Lcg<W>, seed: W, stride: Nat, length: Nat) -
   }
 
   // Only the state at the end of the tail ever repeats, so just one worker may get that far.
-  end = generator.jump(seed, generator.bits)
-  tail = generator.distance(seed, end) else panic("a jump led there")
-  last = steps_to_get_below(tail, length, stride)
-  proof limit_on_tail(asked, tail.value(), last.value())
+  depth = generator.depth_of(seed)
+  last = steps_to_get_below(depth, length, stride)
+  proof limit_on_tail(asked, depth.value(), last.value())
   last.add(one())
 }
 
