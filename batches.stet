@@ -30,15 +30,14 @@ pub fn Plan.batch(self, worker: Nat, size: Nat, number: Nat) -> Stream<W>
   claim terminates
   claim never panics except ["deep recursion"]
 
-  whole = @stream(worker)
+  @check(worker)
   if size.is_zero() { fail BadBatch.zero_size }
   batches = steps_to_get_below(@length, one(), size)
   if not is_less(number, batches) { fail BadBatch.no_such_batch(batches) }
 
   done = number.mul(size)
   left = difference(@length, done)
-  start = @generator.jump_far(whole.start, done.to_integer()) catch _ { panic("the start fits") }
-  proof cycles.steps_add(spacing.rule, spacing.seed, worker.value() * spacing.stride, first)
+  start = @state_at(worker.mul(@stride).add(done))
   Stream { start, length: smaller(size, left) }
 }
 

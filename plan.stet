@@ -106,15 +106,27 @@ pub fn Plan.stream(self, worker: Nat) -> Stream<W> fails NoSuchWorker {
   claim terminates
   claim never panics except ["deep recursion"]
 
-  if not is_less(worker, @workers) { fail NoSuchWorker { workers: @workers } }
+  @check(worker)
   Stream { start: @start_of(worker), length: @length }
+}
+
+fn Plan.check(self, worker: Nat) fails NoSuchWorker {
+  claim succeeds == (worker.value() < @workers.value())
+
+  if not is_less(worker, @workers) { fail NoSuchWorker { workers: @workers } }
 }
 
 fn Plan.start_of(self, worker: Nat) -> W {
   claim result.number() == @spacing().state(worker.value(), 0)
 
-  steps = worker.mul(@stride).to_integer()
-  @generator.jump_far(@seed, steps) catch _ { panic("the seed fits") }
+  @state_at(worker.mul(@stride))
+}
+
+// Returns the state that's `place` steps after the seed.
+fn Plan.state_at(self, take place: Nat) -> W {
+  claim result.number() == @generator.recurrence().after(@seed.number(), place.value())
+
+  @generator.jump_far(@seed, place.to_integer()) catch _ { panic("the seed fits") }
 }
 
 // Says where in the plan a state is. Returns none if it's in no worker's stream.
