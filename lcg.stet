@@ -10,7 +10,7 @@ part proofs/lcg, proofs/distance, proofs/pairs, proofs/lists_on_cycles, proofs/l
 
 import big { Integer, Nat }
 import masks
-import ./counts { is_less, one, smaller, to_int }
+import ./counts { difference, is_less, one, smaller, to_int }
 import ./list_findings { Finding, Overlap, are_right, is_alone }
 import ./pair_verdicts { Meeting, Verdict }
 import ./problems { BadRecipe, BadStream, Refusal }

@@ -22,8 +22,6 @@ pub fn Lcg.compare_streams(self, first: Stream<W>, second: Stream<W>) -> Verdict
   }
 
   period = @period(first.start)
-
-  // allow(slow-guard): the loop compares at most five limbs.
   verdict = compare_on_cycle(period, gap, first.length, second.length)
   proof places_settle_verdict(@recurrence(), first, second, period, gap, verdict)
   verdict
@@ -32,7 +30,7 @@ pub fn Lcg.compare_streams(self, first: Stream<W>, second: Stream<W>) -> Verdict
 // Compares two streams on a cycle of `period` states, where the second starts `gap` steps after the
 // first.
 fn compare_on_cycle(period: Nat, gap: Nat, first_length: Nat, second_length: Nat) -> Verdict {
-  require gap.compare(period) < 0
+  proved require gap.value() < period.value()
 
   // No state is in both of two separate streams.
   claim if result is :separate {
@@ -64,10 +62,10 @@ fn compare_on_cycle(period: Nat, gap: Nat, first_length: Nat, second_length: Nat
   }
 
   // One stream can only enter the other through its start.
-  way_round = period.checked_sub(gap) else panic("the gap is less than the period")
-  if way_round.compare(second_length) < 0 {
+  way_round = difference(period, gap)
+  if is_less(way_round, second_length) {
     :overlapping(Meeting { first: Nat.zero(), second: way_round })
-  } else if gap.compare(first_length) < 0 {
+  } else if is_less(gap, first_length) {
     :overlapping(Meeting { first: gap, second: Nat.zero() })
   } else {
     :separate
@@ -91,7 +89,7 @@ fn Lcg.compare_tails(self, first: Stream<W>, second: Stream<W>) -> Verdict {
     if steps == first.length { return :separate }
 
     distance = @distance_on_tail(second.start, state)
-    if distance is some(found) and found.compare(second.length) < 0 {
+    if distance is some(found) and is_less(found, second.length) {
       return :overlapping(Meeting { first: steps, second: found })
     }
 

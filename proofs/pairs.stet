@@ -33,7 +33,7 @@ proof fn places_settle_verdict<W: Word>(
   spec (a, b) = (first.start.number(), second.start.number())
 
   require rule.multiplier % 2 == 1, period.value() == pow2(cycles.period_bits(rule, a))
-  require rule.after(a, gap.value()) == b, gap.compare(period) < 0
+  require rule.after(a, gap.value()) == b, gap.value() < period.value()
   require compare_on_cycle(period, gap, first.length, second.length) == verdict
 
   claim verdict.is_right(rule, first, second)
