@@ -60,7 +60,7 @@ pub proof fn batches_skip_nothing<W: Word>(
   claim plan.generator.recurrence().after(plan.batch(worker, size, number).start.number(), steps)
     == plan.spacing().state(worker.value(), position)
 
-  batch_is_walk(plan.spacing(), worker.value(), number.value() * size.value(), steps)
+  stream_is_walk(plan.spacing(), worker.value(), number.value() * size.value())
 }
 
 // Every state of a batch is the stream's own at that place, and comes before the next batch starts.
@@ -82,7 +82,7 @@ pub proof fn batches_add_nothing<W: Word>(
   claim plan.generator.recurrence().after(batch.start.number(), steps)
     == plan.spacing().state(worker.value(), position)
 
-  batch_is_walk(plan.spacing(), worker.value(), number.value() * size.value(), steps)
+  stream_is_walk(plan.spacing(), worker.value(), number.value() * size.value())
 }
 
 // Every state of a batch traces to that batch's worker.

@@ -162,7 +162,7 @@ pub fn Plan.trace(self, state: W) -> Origin? fails Refusal {
   if not is_less(worker, @workers) { return none }
 
   distance = @generator.distance(@start_of(worker), state)
-  proof stream_is_walk(spacing, worker.value())
+  proof stream_is_walk(spacing, worker.value(), 0)
   position = try distance
   if is_less(position, @length) { Origin { worker, position } } else { none }
 }

@@ -2,18 +2,6 @@
 
 part of plan
 
-proof fn apart_within_streams(spacing: Spacing, workers: Int, a: Int, i: Int, b: Int, j: Int) {
-  require spacing.has_room(workers), 0 <= a < workers, 0 <= b < workers
-  require 0 <= i < spacing.length, 0 <= j < spacing.length
-  claim a == b or spacing.state(a, i) != spacing.state(b, j)
-}
-
-proof fn batch_is_walk(spacing: Spacing, worker: Int, first: Int, steps: Int) {
-  require worker >= 0, first >= 0, steps >= 0
-  claim spacing.rule.after(spacing.state(worker, first), steps)
-    == spacing.state(worker, first + steps)
-}
-
 proof fn parts_of_streams_are_apart<W: Word>(
   spacing: Spacing,
   workers: Int,
@@ -40,8 +28,8 @@ proof fn parts_of_streams_are_apart<W: Word>(
       spacing.rule.after(a_start, i) != spacing.rule.after(b_start, j)
     }
   } by {
-    batch_is_walk(spacing, a, a_done, i)
-    batch_is_walk(spacing, b, b_done, j)
-    apart_within_streams(spacing, workers, a, a_done + i, b, b_done + j)
+    stream_is_walk(spacing, a, a_done)
+    stream_is_walk(spacing, b, b_done)
+    clash_leaves_no_room(spacing, workers, a, a_done + i, b, b_done + j)
   }
 }

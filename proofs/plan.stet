@@ -15,9 +15,9 @@ spec fn is_most(spacing: Spacing, most: Int) -> Bool {
 }
 
 proof fn clash_leaves_no_room(spacing: Spacing, workers: Int, a: Int, i: Int, b: Int, j: Int) {
-  require 0 <= a < b < workers, 0 <= i < spacing.length, 0 <= j < spacing.length
-  require spacing.state(a, i) == spacing.state(b, j)
-  claim not spacing.has_room(workers)
+  require 0 <= a < workers, 0 <= b < workers, a != b
+  require 0 <= i < spacing.length, 0 <= j < spacing.length
+  claim if spacing.state(a, i) == spacing.state(b, j) { not spacing.has_room(workers) }
 }
 
 // Empty streams always fit, and if the stride is less than the length, worker 0 holds 1's start.
@@ -134,12 +134,13 @@ proof fn limit_on_tail(spacing: Spacing, depth: Int, last: Int) {
   clash_leaves_no_room(spacing, last + 2, last, end, last + 1, 0)
 }
 
-proof fn stream_is_walk(spacing: Spacing, worker: Int) {
-  require worker >= 0
+// From position `first` on, a worker's stream is what single steps from that state reach.
+proof fn stream_is_walk(spacing: Spacing, worker: Int, first: Int) {
+  require worker >= 0, first >= 0
 
-  spec start = spacing.state(worker, 0)
-  claim every position in 0..spacing.length {
-    spacing.state(worker, position) == spacing.rule.after(start, position)
+  spec start = spacing.state(worker, first)
+  claim every position in first..spacing.length {
+    spacing.state(worker, position) == spacing.rule.after(start, position - first)
       and not spacing.rule.never_reaches(start, spacing.state(worker, position))
   }
 }
