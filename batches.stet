@@ -32,6 +32,9 @@ pub fn Plan.batch(self, worker: Nat, size: Nat, number: Nat) -> Stream<W>
 
   @check(worker)
   if size.is_zero() { fail BadBatch.zero_size }
+
+  // This divides the length by the size and rounds up, by counting the batches that it takes to
+  // leave less than one state.
   batches = steps_to_get_below(@length, one(), size)
   if not is_less(number, batches) { fail BadBatch.no_such_batch(batches) }
 

@@ -91,7 +91,9 @@ fn most_on_cycle(stride: Nat, length: Nat, period: Nat) -> Nat? {
 
   last = difference(length, one())
 
-  // The search begins at worker 1, so places are counted from its start.
+  // The search begins at worker 1, so places are counted from its start, and this one is `last`
+  // less a stride. A Nat can't be negative, but on a cycle, going forward period - 1 strides is the
+  // same as going back one.
   place = last.add(stride.mul(difference(period, one())))
   first_holder(place, stride, length.add(last), period).map(skipped => skipped.add(one()))
 }
@@ -168,17 +170,15 @@ pub fn Plan.trace(self, state: W) -> Origin? fails Refusal {
 }
 
 // Returns the only worker that could hold the state that's `place` steps after the seed.
-fn Plan.suspect(self, place: Nat) -> Nat? fails Refusal {
+fn Plan.suspect(self, place: Nat) -> Nat? {
   spec spacing = @spacing()
   spec state = spacing.rule.after(spacing.seed, place.value())
   proved require spacing.rule.is_distance(spacing.seed, state, place.value())
-  claim succeeds
-  claim if succeeds {
-    is_only_holder(spacing, @workers.value(), place.value(), result)
-  }
+  claim is_only_holder(spacing, @workers.value(), place.value(), result)
 
   if @generator.is_invertible() {
-    first = first_holder(place, @stride, @length, @generator.period(@seed))
+    period = @generator.period(@seed) catch _ { panic("the seed fits") }
+    first = first_holder(place, @stride, @length, period)
     proof first_on_cycle_is_only(spacing, @workers.value(), place.value(), first)
     return first
   }
