@@ -10,7 +10,8 @@ import ./u256 { U256 }
 must not panic
 
 // An unsigned number of `width` bits: a u64, a U128 or a U256. Its functions are internal so
-// that there are no others, since a distance has room for only 256 bits.
+// that there are no others, since a distance has room for only 256 bits. proofs/word_sizes.stet
+// has the package's calls proved for each of the three.
 pub trait Word: Plain + Equal + Key {
   const width: Int
 
